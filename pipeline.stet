@@ -1,0 +1,105 @@
+// Predicts when the processor and the link will next be free, and when a block would be delivered.
+// Blocks go through the processor and then the link, one at a time and in order.
+
+import ./meter { Meter }
+
+// How many bytes are ahead of the next block.
+pub data Queues {
+  // Input bytes that have had their choice but haven't left the compressor. That includes blocks
+  // that will be passed through and are waiting their turn.
+  processor: Size = 0,
+  // Bytes that have been handed to the link, and that it hasn't sent yet.
+  link: Size = 0,
+}
+
+pub type Elapsed = Duration where it >= 0s
+
+// How long from now until each side has finished with all that's ahead of the next block.
+pub data Waits { processor: Elapsed, link: Elapsed }
+
+// What a block is expected to take from the processor, and to leave for the link.
+pub data Work { compress_micros: F64, output: F64 }
+
+pub fn Work.passed_through(size: Size) -> Work { Work { compress_micros: 0.0, output: F64(size) } }
+
+pub fn Work.measured_by(meter: Meter, size: Size) -> Work {
+  Work { compress_micros: F64(size) * meter.micros_per_byte(), output: F64(size) * meter.ratio() }
+}
+
+pub data Prediction {
+  compress_time: Elapsed,
+  send_time: Elapsed,
+  // How long from now until the block's last byte has been sent.
+  delivery: Elapsed,
+}
+
+pub fn predict(work: Work, waits: Waits, link: Meter) -> Prediction {
+  // Compressing starts when the processor is free, and sending when both block and link are ready.
+  claim result.delivery
+    == max(waits.processor + result.compress_time, waits.link) + result.send_time
+
+  compress_time = elapsed(work.compress_micros)
+  send_time = elapsed(work.output * link.micros_per_byte())
+  delivery = max(waits.processor + compress_time, waits.link) + send_time
+  Prediction { compress_time, send_time, delivery }
+}
+
+// Like all arithmetic on Durations, this stops at the longest one, which is some 36,000 years.
+fn elapsed(micros: F64) -> Elapsed { micros.round().to_int_clamped(0, 1 << 60) * 1us }
+
+type Queued { size: Int, work: Work } where size > 0
+
+// The latest blocks that were chosen for, oldest first. A queue length alone can't say how long the
+// processor will take, since levels differ so much in speed, but it says which of these are left.
+pub type Backlog { blocks: Deque<Queued> = Deque() }
+
+pub fn Backlog.new() -> Backlog { Backlog {} }
+
+// Adds a block behind the `queued` bytes that are still waiting, and forgets those that are done.
+pub fn Backlog.push(edit self, size: Size, work: Work, queued: Size) {
+  (first, ahead) = @find_start(queued)
+  done = if ahead > 0 { first - 1 } else { first }
+  for _ in 0..done { @blocks.pop_front() }
+  if size > 0 { @blocks.push_back(Queued { size, work }) }
+}
+
+// Counts back `queued` bytes from the newest block. Returns the position of the oldest block that's
+// wholly waiting, and how many of the bytes are ahead of it.
+fn Backlog.find_start(self, queued: Size) -> (Size, Size) {
+  var first = @blocks.size, ahead = queued
+  while first > 0 and @blocks[first - 1].size <= ahead {
+    first -= 1
+    ahead -= @blocks[first].size
+  }
+
+  (first, ahead)
+}
+
+// `usual` prices any queued bytes that no choice accounts for.
+pub fn Backlog.waits(self, queues: Queues, link: Meter, usual: Meter) -> Waits {
+  (first, ahead) = @find_start(queues.processor)
+  head = if first > 0 {
+    @blocks[first - 1].last_part(ahead)
+  } else {
+    Work.measured_by(usual, ahead)
+  }
+
+  // The sums are floats, so that rounding doesn't build up over a queue of small blocks.
+  per_byte = link.micros_per_byte()
+  var processor_free = head.compress_micros
+  var link_free = max(processor_free, F64(queues.link) * per_byte) + head.output * per_byte
+  for at in first..@blocks.size {
+    work = @blocks[at].work
+    processor_free += work.compress_micros
+    link_free = max(processor_free, link_free) + work.output * per_byte
+  }
+
+  Waits { processor: elapsed(processor_free), link: elapsed(link_free) }
+}
+
+// What's left of a block that has `bytes` still to go through the compressor. Once it's started,
+// all of its output is yet to come.
+fn Queued.last_part(self, bytes: Size) -> Work {
+  if bytes == 0 { return Work.passed_through(0) }
+  Work { ..@work, compress_micros: @work.compress_micros * F64(bytes) / F64(@size) }
+}
