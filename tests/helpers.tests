@@ -1,0 +1,35 @@
+import shrinkorsend { Choice, Chooser, Queues }
+
+pub const block = 1_000_000
+pub const idle = Queues {}
+
+// "fast" halves a block of text in 10 ms, and "best" quarters it in 100 ms.
+pub fn compress_text(level: Text?) -> (Size, Duration) {
+  if level == "fast" {
+    (500_000, 10ms)
+  } else if level == "best" {
+    (250_000, 100ms)
+  } else {
+    (block, 0s)
+  }
+}
+
+// Chooses for one block while nothing is queued, and reports what the compressor made of it.
+pub fn run_block(
+  edit chooser: Chooser<Text>,
+  kind: Str,
+  compress: fn(Text?) -> (Size, Duration),
+) -> Choice<Text> {
+  choice = chooser.choose(kind, block, idle)
+  (output, took) = compress(choice.level)
+  chooser.record_block(choice, output, took)
+  choice
+}
+
+// Has tried both levels on "text", and knows how long the link takes to send a whole block.
+pub fn trained(send_time: Duration) -> Chooser<Text> {
+  var chooser = Chooser<Text>.new(["fast", "best"])
+  chooser.record_send(block, send_time)
+  for _ in 0..2 { _ = run_block(edit chooser, "text", compress_text) }
+  chooser
+}
