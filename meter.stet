@@ -34,3 +34,8 @@ pub fn Meter.micros_per_byte(self) -> F64 { share_of(@micros, @input) }
 pub fn Meter.ratio(self) -> F64 {
   if @is_measured() { @output / @input } else { 1.0 }
 }
+
+// Whether the output is smaller than the input, and by at least this much.
+pub fn Meter.saves(self, percent: Int) -> Bool {
+  @output < @input and (@input - @output) * 100.0 >= @input * F64(percent)
+}

@@ -4,25 +4,43 @@
 import ./meter { Meter }
 import ./pipeline { Prediction, Waits, Work }
 
-pub type Reason = earliest | trial
+pub type Percent = Int where 0 <= it <= 100
+
+pub data Options {
+  // A level that saves less than this on a kind is taken to save nothing.
+  min_savings_percent: Percent = 2,
+}
+
+pub type Reason = earliest | incompressible | trial
 
 pub data Decision { effort: Size, reason: Reason }
 
 type Level { meter: Meter = Meter(), was_tried: Bool = false }
 
-pub type Profile { levels: List<Level> }
+pub type Profile { levels: List<Level>, options: Options }
 
-pub fn Profile.new(level_count: Size) -> Profile {
-  Profile { levels: List.filled(level_count, Level {}) }
+pub fn Profile.new(level_count: Size, options: Options) -> Profile {
+  Profile { levels: List.filled(level_count, Level {}), options }
 }
 
-pub fn Profile.level_count(self) -> Size { @levels.size }
+// Every level has been measured, and none of them saves enough to count.
+pub fn Profile.is_incompressible(self) -> Bool {
+  @levels.all(level => level.meter.is_measured() and not @saves_enough(level))
+}
+
+fn Profile.saves_enough(self, level: Level) -> Bool {
+  level.meter.saves(@options.min_savings_percent)
+}
 
 // Returns none for a level that hasn't been measured on this kind.
 pub fn Profile.work(self, effort: Size, size: Size) -> Work? {
   if effort == 0 { return Work.passed_through(size) }
   level = try @levels.get(effort - 1)
-  if level.meter.is_measured() { Work.measured_by(level.meter, size) } else { none }
+  if not level.meter.is_measured() { return none }
+  work = Work.measured_by(level.meter, size)
+
+  // This is why passing an incompressible kind through is also the earliest way to deliver it.
+  if @saves_enough(level) { work } else { Work { ..work, output: F64(size) } }
 }
 
 pub fn Profile.predict(self, effort: Size, size: Size, waits: Waits, link: Meter) -> Prediction? {
@@ -34,6 +52,7 @@ pub fn Profile.decide(self, size: Size, waits: Waits, link: Meter) -> Decision {
     return Decision { effort: at + 1, reason: :trial }
   }
 
+  if @is_incompressible() { return Decision { effort: 0, reason: :incompressible } }
   Decision { effort: @earliest(size, waits, link), reason: :earliest }
 }
 

@@ -9,12 +9,15 @@ import ./meter { Meter }
 import ./pipeline { Backlog, Work }
 import ./profile { Profile }
 
+pub type Percent = profile.Percent
+
 pub type Elapsed = pipeline.Elapsed
 
 pub type Queues = pipeline.Queues
 pub type Waits = pipeline.Waits
 pub type Prediction = pipeline.Prediction
 pub type Reason = profile.Reason
+pub type Options = profile.Options
 
 // What to do with a block. If `level` is none, pass it through uncompressed.
 pub data Choice<Level: Owned> { kind: Text, size: Size, level: Level?, reason: Reason }
@@ -36,6 +39,7 @@ Problem is Shown {
 // compressor, such as an Int, a Text or a variant of your own.
 pub type Chooser<Level: Owned + Copy + Equal> {
   levels: List<Level>,
+  options: Options,
   profiles: Map<Text, Profile>,
   backlog: Backlog,
   link: Meter,
@@ -44,19 +48,27 @@ pub type Chooser<Level: Owned + Copy + Equal> {
 }
 
 // List the levels from the least effort to the most. Leave out passing through, which is built in.
-pub fn Chooser.new(take levels: List<Level>) -> Chooser<Level> fails Problem {
+pub fn Chooser.new(take levels: List<Level>, options: Options = Options {}) -> Chooser<Level>
+    fails Problem {
   if levels.is_empty() { fail :no_levels }
   for at, level in levels {
     if levels[..at].has(level) { fail :repeated_level }
   }
 
-  Chooser { levels, profiles: Map(), backlog: Backlog(), link: Meter(), processor: Meter() }
+  Chooser {
+    levels,
+    options,
+    profiles: Map(),
+    backlog: Backlog(),
+    link: Meter(),
+    processor: Meter(),
+  }
 }
 
 // Chooses the level for the next block, which is then taken to have joined the processor's queue.
 pub fn Chooser.choose(edit self, kind: Str, size: Size, queues: Queues) -> Choice<Level> {
   waits = @waits(queues)
-  edit learned = @profiles.get_or_insert_by(kind, () => Profile(@levels.size))
+  edit learned = @profiles.get_or_insert_by(kind, () => Profile(@levels.size, @options))
   decision = learned.decide(size, waits, @link)
   learned.note_decision(decision)
 
@@ -74,7 +86,7 @@ pub fn Chooser.record_block(edit self, choice: Choice<Level>, output: Size, took
 
   @processor.add(choice.size, output, took)
   if effort > 0 {
-    edit learned = @profiles.get_or_insert_by(choice.kind, () => Profile(@levels.size))
+    edit learned = @profiles.get_or_insert_by(choice.kind, () => Profile(@levels.size, @options))
     learned.learn(effort, choice.size, output, took)
   }
 }
@@ -99,6 +111,11 @@ pub fn Chooser.predict(self, kind: Str, size: Size, queues: Queues, level: Level
   }
 
   (try @profiles.get(kind)).predict(effort, size, waits, @link)
+}
+
+// Whether every level has been measured on this kind, and none saves `min_savings_percent`.
+pub fn Chooser.is_incompressible(self, kind: Str) -> Bool {
+  @profiles.get(kind) is some(learned) and learned.is_incompressible()
 }
 
 fn Chooser.effort_of(self, level: Level?) -> Size? {

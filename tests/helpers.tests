@@ -1,4 +1,4 @@
-import shrinkorsend { Choice, Chooser, Queues }
+import shrinkorsend { Choice, Chooser, Options, Queues }
 
 pub const block = 1_000_000
 pub const idle = Queues {}
@@ -27,8 +27,8 @@ pub fn run_block(
 }
 
 // Has tried both levels on "text", and knows how long the link takes to send a whole block.
-pub fn trained(send_time: Duration) -> Chooser<Text> {
-  var chooser = Chooser<Text>.new(["fast", "best"])
+pub fn trained(send_time: Duration, options: Options = Options {}) -> Chooser<Text> {
+  var chooser = Chooser<Text>.new(["fast", "best"], options)
   chooser.record_send(block, send_time)
   for _ in 0..2 { _ = run_block(edit chooser, "text", compress_text) }
   chooser
