@@ -11,3 +11,13 @@
 4. Trials neither stop for good nor crowd out my real work.
 5. The bytes reported as saved are exactly my input bytes minus my output bytes, even if that's negative.
 6. A report that's refused changes nothing.
+
+## Other rules
+- Until the link has been measured, it's taken to be instant, so only trials are compressed.
+- A level that hasn't been measured on a kind has no prediction, and is only chosen for a trial. A trial that's never reported is repeated on the usual schedule.
+- A level that makes a kind larger is predicted to leave it the same size.
+- An empty block is passed through, and is never a trial.
+- If several levels are due for a trial, the one with the least effort goes first.
+- Passing through is predicted to take no processor time, whatever is reported for it.
+- If `Queues.processor` has more bytes than the earlier choices account for, the extra ones are priced like recent blocks.
+- A send of 0 bytes is a stall, and makes the link look slower.

@@ -3,19 +3,26 @@
 
 import ./meter { Meter }
 import ./pipeline { Prediction, Waits, Work }
+import ./schedule { Count, Schedule }
+
+// Without a limit, one freak timing could put a level's next trial off for good.
+const max_slowdown = 1000
 
 pub type Percent = Int where 0 <= it <= 100
+pub type Interval = Int where it >= 1
 
 pub data Options {
   // A level that saves less than this on a kind is taken to save nothing.
   min_savings_percent: Percent = 2,
+  // On average, at least this many blocks of a kind pass for each one that's a retest.
+  retest_interval: Interval = 32,
 }
 
 pub type Reason = earliest | incompressible | trial
 
 pub data Decision { effort: Size, reason: Reason }
 
-type Level { meter: Meter = Meter(), was_tried: Bool = false }
+type Level { meter: Meter = Meter(), schedule: Schedule = Schedule() }
 
 pub type Profile { levels: List<Level>, options: Options }
 
@@ -48,10 +55,7 @@ pub fn Profile.predict(self, effort: Size, size: Size, waits: Waits, link: Meter
 }
 
 pub fn Profile.decide(self, size: Size, waits: Waits, link: Meter) -> Decision {
-  if size > 0 and @levels.find_where(level => not level.was_tried) is some(at) {
-    return Decision { effort: at + 1, reason: :trial }
-  }
-
+  if @due_trial(size, link) is some(effort) { return Decision { effort, reason: :trial } }
   if @is_incompressible() { return Decision { effort: 0, reason: :incompressible } }
   Decision { effort: @earliest(size, waits, link), reason: :earliest }
 }
@@ -68,12 +72,61 @@ fn Profile.earliest(self, size: Size, waits: Waits, link: Meter) -> Size {
   best
 }
 
-pub fn Profile.note_decision(edit self, decision: Decision) {
-  if decision.reason is :trial { @levels[decision.effort - 1].was_tried = true }
+// The levels take turns, so each waits for all of their intervals.
+fn Profile.trial_gap(self) -> Count { @options.retest_interval.saturating_mul(@levels.size) }
+
+fn Profile.due_trial(self, size: Size, link: Meter) -> Size? {
+  for at, level in @levels {
+    // A slowdown only ever delays a trial, so most blocks needn't work one out.
+    if not level.schedule.is_due(size, @trial_gap()) { continue }
+    gap = @trial_gap().saturating_mul(@slowdown(at + 1, link))
+    if level.schedule.is_due(size, gap) { return at + 1 }
+  }
+
+  none
 }
 
-pub fn Profile.learn(edit self, effort: Size, input: Size, output: Size, took: Duration) {
-  require 1 <= effort <= @levels.size
+// How many times longer a block takes at this effort than at the cheapest. Trials are that much
+// rarer, or a level that's hundreds of times too slow would take most of a fast link's time.
+fn Profile.slowdown(self, effort: Size, link: Meter) -> Int {
+  if not link.is_measured() { return 1 }
+  own = @work(effort, 1) else return 1
+  per_byte = link.micros_per_byte()
 
-  @levels[effort - 1].meter.add(input, output, took)
+  var cheapest = per_byte, output = own.output
+  for other in 1..@levels.size + 1 {
+    work = @work(other, 1) else continue
+    cheapest = min(cheapest, work.compress_micros + work.output * per_byte)
+
+    // More effort is expected to shrink at least as well. Otherwise, when a kind began to shrink,
+    // the heavier levels' old findings would put off the very trials that correct them.
+    if other < effort { output = min(output, work.output) }
+  }
+
+  cost = own.compress_micros + output * per_byte
+  if cost <= cheapest { 1 } else { (cost / cheapest).round().to_int_clamped(1, max_slowdown) }
+}
+
+pub fn Profile.note_decision(edit self, decision: Decision, size: Size) {
+  gap = @trial_gap()
+  for at in 0..@levels.size {
+    edit timetable = @levels[at].schedule
+    if at + 1 != decision.effort {
+      timetable.note_skip(size)
+    } else if decision.reason is :trial {
+      timetable.note_trial(size)
+    } else {
+      timetable.note_use(size, gap)
+    }
+  }
+}
+
+pub fn Profile.learn(edit self, decision: Decision, input: Size, output: Size, took: Duration) {
+  require 1 <= decision.effort <= @levels.size
+
+  edit level = @levels[decision.effort - 1]
+
+  // Whatever was known before a trial is old, and would hide a change for many more trials.
+  if decision.reason is :trial { level.meter = Meter() }
+  level.meter.add(input, output, took)
 }

@@ -7,7 +7,9 @@ pub module
 
 import ./meter { Meter }
 import ./pipeline { Backlog, Work }
-import ./profile { Profile }
+import ./profile { Decision, Profile }
+
+pub type Interval = profile.Interval
 
 pub type Percent = profile.Percent
 
@@ -70,7 +72,7 @@ pub fn Chooser.choose(edit self, kind: Str, size: Size, queues: Queues) -> Choic
   waits = @waits(queues)
   edit learned = @profiles.get_or_insert_by(kind, () => Profile(@levels.size, @options))
   decision = learned.decide(size, waits, @link)
-  learned.note_decision(decision)
+  learned.note_decision(decision, size)
 
   work = learned.work(decision.effort, size) else Work.measured_by(@processor, size)
   @backlog.push(size, work, queues.processor)
@@ -87,7 +89,7 @@ pub fn Chooser.record_block(edit self, choice: Choice<Level>, output: Size, took
   @processor.add(choice.size, output, took)
   if effort > 0 {
     edit learned = @profiles.get_or_insert_by(choice.kind, () => Profile(@levels.size, @options))
-    learned.learn(effort, choice.size, output, took)
+    learned.learn(Decision { effort, reason: choice.reason }, choice.size, output, took)
   }
 }
 

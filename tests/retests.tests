@@ -1,0 +1,93 @@
+import shrinkorsend { Chooser, Options }
+import ./helpers { block, compress_text, idle, run_block, trained }
+
+const often = Options { retest_interval: 5 }
+
+fn compress_noise(_level: Text?) -> (Size, Duration) { (block, 1ms) }
+
+// Runs `count` blocks, and returns the position and level of each trial.
+fn trials(
+  edit chooser: Chooser<Text>,
+  kind: Str,
+  count: Size,
+  compress: fn(Text?) -> (Size, Duration),
+) -> List<Text> {
+  var found = List<Text>()
+  for at in 0..count {
+    choice = run_block(edit chooser, kind, compress)
+    if choice.reason is :trial { found.push("{at} {choice.level else "none"}") }
+  }
+
+  found
+}
+
+test "an incompressible kind is passed through, apart from a retest of each level on schedule" {
+  var chooser = trained(1s, often)
+  for at in 0..100 {
+    choice = run_block(edit chooser, "video", compress_noise)
+    expect (choice.level, choice.reason) == match at % 11 {
+      0 => (some("fast"), :trial)
+      1 => (some("best"), :trial)
+      else => (none, :incompressible)
+    }
+  }
+}
+
+test "retests go on before the link has been measured" {
+  var chooser = Chooser<Text>.new(["fast"], often)
+  expect trials(edit chooser, "video", 13, compress_noise) == ["0 fast", "6 fast", "12 fast"]
+}
+
+test "one retest is enough to notice that a kind has begun to shrink" {
+  var chooser = trained(1s, often)
+  _ = trials(edit chooser, "video", 11, compress_noise)
+  expect chooser.is_incompressible("video")
+  expect trials(edit chooser, "video", 2, compress_text) == ["0 fast", "1 best"]
+  expect chooser.choose("video", block, idle).level == "best"
+}
+
+test "the level in use needs no trial, and a level that takes twice as long waits twice as long" {
+  var chooser = trained(100ms, often)  // A block takes 60 ms at "fast", and 125 ms at "best".
+  expect trials(edit chooser, "text", 50, compress_text) == ["20 best", "41 best"]
+}
+
+test "a level that has become quicker is noticed" {
+  var chooser = trained(100ms, often)
+  _ = trials(edit chooser, "text", 21, level => {
+    if level == "best" { (250_000, 12ms) } else { compress_text(level) }
+  })
+
+  expect chooser.choose("text", block, idle).level == "best"
+}
+
+test "a freak timing puts a retest off by no more than a thousand times" {
+  var chooser = Chooser<Text>.new(["fast"], Options { retest_interval: 1 })
+  chooser.record_send(block, 1s)
+  _ = run_block(edit chooser, "text", _ => (500_000, 24h))
+  expect trials(edit chooser, "text", 1002, compress_text) == ["1000 fast"]
+  expect chooser.choose("text", block, idle).level == "fast"
+}
+
+test "a trial that's never reported is tried again" {
+  var chooser = trained(1s, often)
+  expect chooser.choose("new", block, idle).level == "fast"
+  expect trials(edit chooser, "new", 11, compress_text) == ["0 best", "10 fast"]
+}
+
+test "trials that fell on tiny blocks are repeated on the first large ones" {
+  var chooser = trained(1s)
+  for _ in 0..2 {
+    chooser.record_block(chooser.choose("new", 10, idle), 30, 1us)
+  }
+
+  expect chooser.is_incompressible("new")
+  expect trials(edit chooser, "new", 3, compress_text) == ["0 fast", "1 best"]
+  expect chooser.choose("new", block, idle).level == "best"
+}
+
+test "one kind's blocks don't bring another's retest forward" {
+  var chooser = trained(1s, often)
+  _ = trials(edit chooser, "video", 2, compress_noise)
+  _ = trials(edit chooser, "text", 100, compress_text)
+  expect trials(edit chooser, "video", 10, compress_noise) == ["9 fast"]
+}
