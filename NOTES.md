@@ -21,3 +21,4 @@
 - Passing through is predicted to take no processor time, whatever is reported for it.
 - If `Queues.processor` has more bytes than the earlier choices account for, the extra ones are priced like recent blocks.
 - A send of 0 bytes is a stall, and makes the link look slower.
+- A block counts toward the totals when it's reported, and counts again if it's reported twice. A report that would take a total past 2^63 - 1 bytes is refused.

@@ -8,6 +8,7 @@ pub module
 import ./meter { Meter }
 import ./pipeline { Backlog, Work }
 import ./profile { Decision, Profile }
+import ./schedule
 
 pub type Interval = profile.Interval
 
@@ -24,7 +25,15 @@ pub type Options = profile.Options
 // What to do with a block. If `level` is none, pass it through uncompressed.
 pub data Choice<Level: Owned> { kind: Text, size: Size, level: Level?, reason: Reason }
 
-pub type Problem = no_levels | repeated_level | unknown_level | negative_time
+pub type Count = schedule.Count
+
+// The sums over every block that was reported.
+pub data Totals { input_bytes: Count = 0, output_bytes: Count = 0 }
+
+// This is negative if the blocks grew.
+pub fn Totals.bytes_saved(self) -> Int { @input_bytes - @output_bytes }
+
+pub type Problem = no_levels | repeated_level | unknown_level | negative_time | total_too_large
 
 Problem is Shown {
   fn text(self) -> Text {
@@ -33,6 +42,7 @@ Problem is Shown {
       :repeated_level => "a level is listed twice"
       :unknown_level => "that level isn't one of this chooser's"
       :negative_time => "a timing is negative"
+      :total_too_large => "a total of bytes no longer fits in an Int"
     }
   }
 }
@@ -47,6 +57,7 @@ pub type Chooser<Level: Owned + Copy + Equal> {
   link: Meter,
   // Every block that was reported, of any kind and at any level.
   processor: Meter,
+  pub readonly totals: Totals,
 }
 
 // List the levels from the least effort to the most. Leave out passing through, which is built in.
@@ -64,6 +75,7 @@ pub fn Chooser.new(take levels: List<Level>, options: Options = Options {}) -> C
     backlog: Backlog(),
     link: Meter(),
     processor: Meter(),
+    totals: Totals {},
   }
 }
 
@@ -85,7 +97,10 @@ pub fn Chooser.record_block(edit self, choice: Choice<Level>, output: Size, took
     fails Problem {
   effort = @effort_of(choice.level) else fail :unknown_level
   if took < 0s { fail :negative_time }
+  input_bytes = @totals.input_bytes.checked_add(choice.size) else fail :total_too_large
+  output_bytes = @totals.output_bytes.checked_add(output) else fail :total_too_large
 
+  @totals = Totals { input_bytes, output_bytes }
   @processor.add(choice.size, output, took)
   if effort > 0 {
     edit learned = @profiles.get_or_insert_by(choice.kind, () => Profile(@levels.size, @options))
