@@ -22,3 +22,4 @@
 - If `Queues.processor` has more bytes than the earlier choices account for, the extra ones are priced like recent blocks.
 - A send of 0 bytes is a stall, and makes the link look slower.
 - A block counts toward the totals when it's reported, and counts again if it's reported twice. A report that would take a total past 2^63 - 1 bytes is refused.
+- The bottleneck goes by measured times and not by queue lengths, so one is named even when the source is too slow to keep either side busy.

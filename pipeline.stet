@@ -103,3 +103,17 @@ fn Queued.last_part(self, bytes: Size) -> Work {
   if bytes == 0 { return Work.passed_through(0) }
   Work { ..@work, compress_micros: @work.compress_micros * F64(bytes) / F64(@size) }
 }
+
+pub type Bottleneck = processor | link | balanced
+
+// One side is the bottleneck if it needs more than this many times as long as the other.
+const imbalance = 1.25
+
+// Compares the time that recent blocks took from the processor with what they need from the link.
+pub fn bottleneck(processor: Meter, link: Meter) -> Bottleneck? {
+  if not processor.is_measured() or not link.is_measured() { return none }
+  compressing = processor.micros_per_byte()
+  sending = processor.ratio() * link.micros_per_byte()
+  if compressing > sending * imbalance { return :processor }
+  if sending > compressing * imbalance { :link } else { :balanced }
+}

@@ -19,6 +19,7 @@ pub type Elapsed = pipeline.Elapsed
 pub type Queues = pipeline.Queues
 pub type Waits = pipeline.Waits
 pub type Prediction = pipeline.Prediction
+pub type Bottleneck = pipeline.Bottleneck
 pub type Reason = profile.Reason
 pub type Options = profile.Options
 
@@ -134,6 +135,10 @@ pub fn Chooser.predict(self, kind: Str, size: Size, queues: Queues, level: Level
 pub fn Chooser.is_incompressible(self, kind: Str) -> Bool {
   @profiles.get(kind) is some(learned) and learned.is_incompressible()
 }
+
+// Says which side recent blocks needed for longer, or `:balanced` if neither needed over a quarter
+// more than the other. Returns none until both a block and a send have been reported.
+pub fn Chooser.bottleneck(self) -> Bottleneck? { pipeline.bottleneck(@processor, @link) }
 
 fn Chooser.effort_of(self, level: Level?) -> Size? {
   named = level else return 0

@@ -1,0 +1,35 @@
+import shrinkorsend { Bottleneck, Chooser }
+import ./helpers { block, compress_text, idle, run_block, trained }
+
+// The block is halved, and the link takes 100 ms to send that half.
+fn bottleneck_for(compress_time: Duration) -> Bottleneck? {
+  var chooser = Chooser<Text>.new(["fast"])
+  chooser.record_send(block, 200ms)
+  _ = run_block(edit chooser, "text", _ => (block / 2, compress_time))
+  chooser.bottleneck()
+}
+
+test "the bottleneck is the side that needs over a quarter more time than the other" {
+  expect bottleneck_for(each(0s, 79ms)) == :link
+  expect bottleneck_for(each(81ms, 100ms, 124ms)) == :balanced
+  expect bottleneck_for(each(126ms, 1h)) == :processor
+}
+
+test "there's no bottleneck until both sides are measured" {
+  var chooser = Chooser<Text>.new(["fast"])
+  expect chooser.bottleneck() is none
+  if each(true, false) {
+    chooser.record_send(block, 1s)
+  } else {
+    _ = run_block(edit chooser, "text", compress_text)
+  }
+
+  expect chooser.bottleneck() is none
+}
+
+test "the bottleneck moves when the processor slows down" {
+  var chooser = trained(1s)
+  expect chooser.bottleneck() == :link
+  for _ in 0..20 { _ = run_block(edit chooser, "text", _ => (100_000, 500ms)) }
+  expect chooser.bottleneck() == :processor
+}
