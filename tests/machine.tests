@@ -1,0 +1,110 @@
+// A pretend processor and link that work at the same time, with reports that arrive only when the
+// work is done.
+import random
+import shrinkorsend { Choice, Chooser, Queues }
+
+pub table Level | megabytes_per_second: Int | percent_left: Int {
+  fast          | 400                       | 50
+  middle        | 60                        | 35
+  best          | 3                         | 27
+}
+
+pub data Setup {
+  link_megabytes_per_second: Int,
+  // A block is handed over whenever fewer than this many are on their way.
+  window: Int,
+  // Each timing and output is off by up to this much.
+  noise_percent: Int = 20,
+  // Every third block is of a kind that doesn't shrink.
+  has_video: Bool = false,
+}
+
+pub type Policy = adaptive | fixed(Level?)
+
+pub data Trip {
+  choice: Choice<Level>,
+  output: Size,
+  predicted: Duration?,
+  chosen_at: Duration,
+  compress_time: Duration,
+  compressed_at: Duration,
+  send_time: Duration,
+  delivered_at: Duration,
+}
+
+pub data Run { chooser: Chooser<Level>, trips: List<Trip> }
+
+// Enough blocks for each kind's first trials to have been reported.
+pub const warm_up = 100
+
+pub fn Run.time_after_warm_up(self) -> Duration {
+  @trips[@trips.size - 1].delivered_at - @trips[warm_up - 1].delivered_at
+}
+
+const block = 1_200_000
+
+pub fn run(setup: Setup, policy: Policy, count: Size) -> Run {
+  var chooser = Chooser<Level>.new(copy Level.all), trips = List<Trip>(), rng = random.new(7)
+  var compressed = 0, processor_free = 0s, link_free = 0s
+  for at in 0..count {
+    sent = max(at - setup.window + 1, 0)
+    now = if sent > 0 { trips[sent - 1].delivered_at } else { 0s }
+    if sent > 0 {
+      chooser.record_send(trips[sent - 1].output, trips[sent - 1].send_time)
+    }
+
+    while trips.get(compressed) is some(trip) and trip.compressed_at <= now {
+      chooser.record_block(trip.choice, trip.output, trip.compress_time)
+      compressed += 1
+    }
+
+    queues = Queues {
+      processor: trips[compressed..].sum(trip => bytes_to_compress(trip, now)),
+      link: trips[sent..compressed].sum(trip => trip.output),
+    }
+
+    kind = if setup.has_video and at % 3 == 0 { "video" } else { "text" }
+    before = copy chooser
+    var choice = chooser.choose(kind, block, queues)
+    predicted = before.predict(kind, block, queues, choice.level)?.delivery
+    if policy is :fixed(level) { choice.level = level }
+
+    var output = block, compress_time = 0s
+    if choice.level is some(level) {
+      if kind == "text" {
+        output = vary(block * level.percent_left / 100, setup, edit rng)
+      }
+
+      compress_time = vary(block / level.megabytes_per_second, setup, edit rng) * 1us
+    }
+
+    send_time = vary(output / setup.link_megabytes_per_second, setup, edit rng) * 1us
+    processor_free = max(now, processor_free) + compress_time
+    link_free = max(processor_free, link_free) + send_time
+    trips.push(Trip {
+      choice,
+      output,
+      predicted,
+      chosen_at: now,
+      compress_time,
+      compressed_at: processor_free,
+      send_time,
+      delivered_at: link_free,
+    })
+  }
+
+  Run { chooser, trips }
+}
+
+fn vary(amount: Int, setup: Setup, edit rng: random.Rng) -> Int {
+  amount * (100 - setup.noise_percent + rng.below(2 * setup.noise_percent + 1)) / 100
+}
+
+fn bytes_to_compress(trip: Trip, now: Duration) -> Int {
+  left = trip.compressed_at - now
+  if left >= trip.compress_time {
+    block
+  } else {
+    block * left.micros() / trip.compress_time.micros()
+  }
+}

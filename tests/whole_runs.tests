@@ -1,0 +1,56 @@
+import ./machine { Level, Run, Setup, run, warm_up }
+
+const count = 1000
+
+fn best_fixed_time(setup: Setup) -> Duration {
+  var best = run(setup, :fixed(none), count).time_after_warm_up()
+  for level in Level.all {
+    best = min(best, run(setup, :fixed(level), count).time_after_warm_up())
+  }
+
+  best
+}
+
+fn Run.busy_percent(self, time: fn(machine.Trip) -> Duration) -> Int {
+  @trips[warm_up..].sum(trip => time(trip).micros()) * 100 / @time_after_warm_up().micros()
+}
+
+test "once it has learned, it's within 6% of the best fixed level on any link" {
+  setup = Setup {
+    link_megabytes_per_second: each(1, 5, 20, 50, 200, 500, 1000, 10_000),
+    window: each(1, 2, 4, 32),
+    has_video: each(false, true),
+  }
+
+  expect run(setup, :adaptive, count).time_after_warm_up() * 100 <= best_fixed_time(setup) * 106
+}
+
+test "between two levels, mixing them keeps both sides busy and beats either" {
+  setup = Setup { link_megabytes_per_second: each(50, 500), window: 4 }
+  mixed = run(setup, :adaptive, count)
+  expect mixed.time_after_warm_up() < best_fixed_time(setup)
+  expect mixed.busy_percent(trip => trip.compress_time) >= 95
+  expect mixed.busy_percent(trip => trip.send_time) >= 80
+}
+
+test "at steady speeds, blocks arrive when they were predicted to" {
+  setup = Setup {
+    link_megabytes_per_second: each(1, 20, 50, 500),
+    window: each(1, 4, 32),
+    noise_percent: 0,
+    has_video: true,
+  }
+
+  for trip in run(setup, :adaptive, 300).trips[warm_up..] {
+    predicted = trip.predicted else panic("every level has been measured by now")
+    expect (trip.chosen_at + predicted - trip.delivered_at).abs() <= 1us
+  }
+}
+
+test "retests of a level that's far too slow don't hold up a fast link" {
+  long = run(Setup { link_megabytes_per_second: 1000, window: 1 }, :adaptive, 70_000)
+  trials = long.trips[warm_up..].filter(trip => trip.choice.reason is :trial)
+  expect trials.count(trip => trip.choice.level == :best) >= 1
+  spent = trials.sum(trip => (trip.compress_time + trip.send_time).micros())
+  expect spent * 32 <= long.time_after_warm_up().micros()
+}
