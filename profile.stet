@@ -27,6 +27,8 @@ type Level { meter: Meter = Meter(), schedule: Schedule = Schedule() }
 pub type Profile { levels: List<Level>, options: Options }
 
 pub fn Profile.new(level_count: Size, options: Options) -> Profile {
+  claim result.level_count() == level_count
+
   Profile { levels: List.filled(level_count, Level {}), options }
 }
 
@@ -55,14 +57,29 @@ pub fn Profile.predict(self, effort: Size, size: Size, waits: Waits, link: Meter
 }
 
 pub fn Profile.decide(self, size: Size, waits: Waits, link: Meter) -> Decision {
+  claim result.effort <= @level_count()
+  claim if result.reason is not :trial { @is_earliest(result.effort, size, waits, link) }
+  claim if result.reason is :trial { result.effort > 0 and size > 0 }
+  claim (result.reason is :incompressible) == (@is_incompressible() and result.reason is not :trial)
+  claim if result.reason is :incompressible { result.effort == 0 }
+
   if @due_trial(size, link) is some(effort) { return Decision { effort, reason: :trial } }
-  if @is_incompressible() { return Decision { effort: 0, reason: :incompressible } }
+  if @is_incompressible() {
+    proof passing_through_is_earliest(self, size, waits, link)
+    return Decision { effort: 0, reason: :incompressible }
+  }
+
   Decision { effort: @earliest(size, waits, link), reason: :earliest }
 }
 
 fn Profile.earliest(self, size: Size, waits: Waits, link: Meter) -> Size {
+  claim result <= @level_count() and @is_earliest(result, size, waits, link)
+
   var best = 0, soonest = pipeline.predict(Work.passed_through(size), waits, link).delivery
   for effort in 1..@levels.size + 1 {
+    invariant best < effort and @predict(best, size, waits, link)?.delivery == soonest
+    invariant every other in 0..effort { @beats(best, other, size, waits, link) }
+
     if @predict(effort, size, waits, link) is some(prediction) and prediction.delivery < soonest {
       best = effort
       soonest = prediction.delivery
@@ -76,6 +93,8 @@ fn Profile.earliest(self, size: Size, waits: Waits, link: Meter) -> Size {
 fn Profile.trial_gap(self) -> Count { @options.retest_interval.saturating_mul(@levels.size) }
 
 fn Profile.due_trial(self, size: Size, link: Meter) -> Size? {
+  claim if result is some(effort) { 1 <= effort <= @levels.size and size > 0 }
+
   for at, level in @levels {
     // A slowdown only ever delays a trial, so most blocks needn't work one out.
     if not level.schedule.is_due(size, @trial_gap()) { continue }
@@ -129,4 +148,34 @@ pub fn Profile.learn(edit self, decision: Decision, input: Size, output: Size, t
   // Whatever was known before a trial is old, and would hide a change for many more trials.
   if decision.reason is :trial { level.meter = Meter() }
   level.meter.add(input, output, took)
+}
+
+// The claims above are written in terms of these definitions, which are never compiled.
+
+pub spec fn Profile.level_count(self) -> Int { @levels.size }
+
+pub spec fn Profile.is_earliest(self, effort: Size, size: Size, waits: Waits, link: Meter) -> Bool {
+  every other in 0..=@levels.size { @beats(effort, other, size, waits, link) }
+}
+
+pub spec fn Profile.beats(
+  self,
+  effort: Size,
+  other: Size,
+  size: Size,
+  waits: Waits,
+  link: Meter,
+) -> Bool {
+  ours = @predict(effort, size, waits, link) else return false
+  theirs = @predict(other, size, waits, link) else return true
+  ours.delivery < theirs.delivery or (ours.delivery == theirs.delivery and effort <= other)
+}
+
+proof fn passing_through_is_earliest(profile: Profile, size: Size, waits: Waits, link: Meter) {
+  require profile.is_incompressible()
+  claim profile.is_earliest(0, size, waits, link)
+
+  prove every other in 0..=profile.levels.size { profile.beats(0, other, size, waits, link) } by {
+    prove profile.work(other, size) is some(work) and identical(work.output, F64(size))
+  }
 }

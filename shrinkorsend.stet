@@ -60,6 +60,10 @@ pub type Chooser<Level: Owned + Copy + Equal> {
   processor: Meter,
   pub readonly totals: Totals,
 }
+  claim every at in 0..@levels.size {
+    every earlier in 0..at { @levels[earlier] != @levels[at] }
+  }
+  claim every _, learned in @profiles { learned.level_count() == @levels.size }
 
 // List the levels from the least effort to the most. Leave out passing through, which is built in.
 pub fn Chooser.new(take levels: List<Level>, options: Options = Options {}) -> Chooser<Level>
@@ -82,9 +86,18 @@ pub fn Chooser.new(take levels: List<Level>, options: Options = Options {}) -> C
 
 // Chooses the level for the next block, which is then taken to have joined the processor's queue.
 pub fn Chooser.choose(edit self, kind: Str, size: Size, queues: Queues) -> Choice<Level> {
+  claim result.kind == kind and result.size == size
+  claim if result.reason is not :trial {
+    every other: Level? { (old self).prefers(result.level, other, kind, size, queues) }
+  }
+
+  claim if (old self).is_incompressible(kind) { result.level is none or result.reason is :trial }
+  claim @totals == old @totals
+
   waits = @waits(queues)
   edit learned = @profiles.get_or_insert_by(kind, () => Profile(@levels.size, @options))
   decision = learned.decide(size, waits, @link)
+  proof choice_is_preferred(old self, learned, decision, kind, size, queues)
   learned.note_decision(decision, size)
 
   work = learned.work(decision.effort, size) else Work.measured_by(@processor, size)
@@ -147,4 +160,63 @@ fn Chooser.effort_of(self, level: Level?) -> Size? {
 
 fn Chooser.level_at(self, effort: Size) -> Level? {
   if effort == 0 { none } else { @levels[effort - 1] }
+}
+
+// Whether `level` is predicted to deliver the block sooner than `other`, or as soon and with no
+// more effort. A level without a prediction is never preferred.
+spec fn Chooser.prefers(
+  self,
+  level: Level?,
+  other: Level?,
+  kind: Str,
+  size: Size,
+  queues: Queues,
+) -> Bool {
+  ours = @predict(kind, size, queues, level) else return false
+  theirs = @predict(kind, size, queues, other) else return true
+  if ours.delivery != theirs.delivery { return ours.delivery < theirs.delivery }
+  chosen = level else return true
+  rival = other else return false
+  every at, each in @levels {
+    if each == rival { @levels[..at + 1].has(chosen) }
+  }
+}
+
+// Carries what a Profile shows about efforts over to the user's levels.
+proof fn choice_is_preferred<Level: Owned + Copy + Equal>(
+  chooser: Chooser<Level>,
+  learned: Profile,
+  decision: Decision,
+  kind: Str,
+  size: Size,
+  queues: Queues,
+) {
+  require decision.effort <= chooser.levels.size
+  require identical(
+    learned,
+    chooser.profiles.get(kind) else Profile(chooser.levels.size, chooser.options),
+  )
+  require if decision.reason is not :trial {
+    learned.is_earliest(decision.effort, size, chooser.waits(queues), chooser.link)
+  }
+
+  claim if decision.reason is not :trial {
+    every other: Level? {
+      chooser.prefers(chooser.level_at(decision.effort), other, kind, size, queues)
+    }
+  }
+
+  if decision.reason is :trial { return }
+  spec waits = chooser.waits(queues)
+  spec level = chooser.level_at(decision.effort)
+  prove chooser.effort_of(level) == decision.effort
+  prove chooser.predict(kind, size, queues, level)
+    == learned.predict(decision.effort, size, waits, chooser.link)
+  prove every other: Level? { chooser.prefers(level, other, kind, size, queues) } by {
+    if chooser.effort_of(other) is some(effort) {
+      prove chooser.predict(kind, size, queues, other)
+        == learned.predict(effort, size, waits, chooser.link)
+      prove learned.beats(decision.effort, effort, size, waits, chooser.link)
+    }
+  }
 }
