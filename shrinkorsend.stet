@@ -5,6 +5,8 @@
 
 pub module
 
+must only panic explicitly
+
 import ./meter { Meter }
 import ./pipeline { Backlog, Work }
 import ./profile { Decision, Profile }
@@ -32,7 +34,11 @@ pub type Count = schedule.Count
 pub data Totals { input_bytes: Count = 0, output_bytes: Count = 0 }
 
 // This is negative if the blocks grew.
-pub fn Totals.bytes_saved(self) -> Int { @input_bytes - @output_bytes }
+pub fn Totals.bytes_saved(self) -> Int {
+  claim @output_bytes + result == @input_bytes
+
+  @input_bytes - @output_bytes
+}
 
 pub type Problem = no_levels | repeated_level | unknown_level | negative_time | total_too_large
 
@@ -64,10 +70,15 @@ pub type Chooser<Level: Owned + Copy + Equal> {
     every earlier in 0..at { @levels[earlier] != @levels[at] }
   }
   claim every _, learned in @profiles { learned.level_count() == @levels.size }
+  claim every pub method except [record_block] { @totals == old @totals }
 
 // List the levels from the least effort to the most. Leave out passing through, which is built in.
 pub fn Chooser.new(take levels: List<Level>, options: Options = Options {}) -> Chooser<Level>
     fails Problem {
+  claim if succeeds {
+    result.totals.input_bytes == 0 and result.totals.output_bytes == 0
+  }
+
   if levels.is_empty() { fail :no_levels }
   for at, level in levels {
     if levels[..at].has(level) { fail :repeated_level }
@@ -92,7 +103,6 @@ pub fn Chooser.choose(edit self, kind: Str, size: Size, queues: Queues) -> Choic
   }
 
   claim if (old self).is_incompressible(kind) { result.level is none or result.reason is :trial }
-  claim @totals == old @totals
 
   waits = @waits(queues)
   edit learned = @profiles.get_or_insert_by(kind, () => Profile(@levels.size, @options))
@@ -109,6 +119,18 @@ pub fn Chooser.choose(edit self, kind: Str, size: Size, queues: Queues) -> Choic
 // compressing it, and not the time that it waited in a queue.
 pub fn Chooser.record_block(edit self, choice: Choice<Level>, output: Size, took: Duration)
     fails Problem {
+  spec input_total = old @totals.input_bytes + choice.size
+  spec output_total = old @totals.output_bytes + output
+  spec is_known = choice.level is not some(level) or (old @levels).has(level)
+
+  claim succeeds == (is_known and took >= 0s and max(input_total, output_total) <= Int.max_value())
+  claim if fails { identical(self, old self) }
+  claim if succeeds {
+    @totals.input_bytes == input_total
+      and @totals.output_bytes == output_total
+      and @totals.bytes_saved() == (old @totals).bytes_saved() + choice.size - output
+  }
+
   effort = @effort_of(choice.level) else fail :unknown_level
   if took < 0s { fail :negative_time }
   input_bytes = @totals.input_bytes.checked_add(choice.size) else fail :total_too_large
@@ -125,6 +147,9 @@ pub fn Chooser.record_block(edit self, choice: Choice<Level>, output: Size, took
 // Reports that the link sent `bytes` while it was busy for `took`. Leave out the time that it had
 // nothing to send. The bytes needn't be a whole block.
 pub fn Chooser.record_send(edit self, bytes: Size, took: Duration) fails Problem {
+  claim fails == (took < 0s)
+  claim if fails { identical(self, old self) }
+
   if took < 0s { fail :negative_time }
   @link.add(bytes, bytes, took)
 }
@@ -159,6 +184,8 @@ fn Chooser.effort_of(self, level: Level?) -> Size? {
 }
 
 fn Chooser.level_at(self, effort: Size) -> Level? {
+  require effort <= @levels.size
+
   if effort == 0 { none } else { @levels[effort - 1] }
 }
 
