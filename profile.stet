@@ -59,7 +59,8 @@ pub fn Profile.predict(self, effort: Size, size: Size, waits: Waits, link: Meter
 pub fn Profile.decide(self, size: Size, waits: Waits, link: Meter) -> Decision {
   claim result.effort <= @level_count()
   claim if result.reason is not :trial { @is_earliest(result.effort, size, waits, link) }
-  claim if result.reason is :trial { result.effort > 0 and size > 0 }
+  claim if result.reason is :trial { @may_try(result.effort, size) }
+  claim if @levels.any(level => @is_overdue(level.schedule, size)) { result.reason is :trial }
   claim (result.reason is :incompressible) == (@is_incompressible() and result.reason is not :trial)
   claim if result.reason is :incompressible { result.effort == 0 }
 
@@ -93,7 +94,8 @@ fn Profile.earliest(self, size: Size, waits: Waits, link: Meter) -> Size {
 fn Profile.trial_gap(self) -> Count { @options.retest_interval.saturating_mul(@levels.size) }
 
 fn Profile.due_trial(self, size: Size, link: Meter) -> Size? {
-  claim if result is some(effort) { 1 <= effort <= @levels.size and size > 0 }
+  claim if result is some(effort) { @may_try(effort, size) }
+  claim if @levels.any(level => @is_overdue(level.schedule, size)) { result is not none }
 
   for at, level in @levels {
     // A slowdown only ever delays a trial, so most blocks needn't work one out.
@@ -108,6 +110,8 @@ fn Profile.due_trial(self, size: Size, link: Meter) -> Size? {
 // How many times longer a block takes at this effort than at the cheapest. Trials are that much
 // rarer, or a level that's hundreds of times too slow would take most of a fast link's time.
 fn Profile.slowdown(self, effort: Size, link: Meter) -> Int {
+  claim 1 <= result <= max_slowdown
+
   if not link.is_measured() { return 1 }
   own = @work(effort, 1) else return 1
   per_byte = link.micros_per_byte()
@@ -153,6 +157,21 @@ pub fn Profile.learn(edit self, decision: Decision, input: Size, output: Size, t
 // The claims above are written in terms of these definitions, which are never compiled.
 
 pub spec fn Profile.level_count(self) -> Int { @levels.size }
+
+// The bytes that must pass after a level's last trial, if it's no slower than the others.
+spec fn Profile.least_wait(self, timetable: Schedule) -> Int {
+  @options.retest_interval * @levels.size * timetable.trial_size
+}
+
+spec fn Profile.may_try(self, effort: Int, size: Int) -> Bool {
+  if size == 0 or not (1 <= effort <= @levels.size) { return false }
+  timetable = @levels[effort - 1].schedule
+  timetable.bytes_since + size > @least_wait(timetable)
+}
+
+spec fn Profile.is_overdue(self, timetable: Schedule, size: Int) -> Bool {
+  size > 0 and min(timetable.bytes_since + size, Int.max_value()) > 1000 * @least_wait(timetable)
+}
 
 pub spec fn Profile.is_earliest(self, effort: Size, size: Size, waits: Waits, link: Meter) -> Bool {
   every other in 0..=@levels.size { @beats(effort, other, size, waits, link) }

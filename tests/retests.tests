@@ -91,3 +91,34 @@ test "one kind's blocks don't bring another's retest forward" {
   _ = trials(edit chooser, "text", 100, compress_text)
   expect trials(edit chooser, "video", 10, compress_noise) == ["9 fast"]
 }
+
+type Kind = text | video
+type Small = Int where 0 <= it <= 9
+
+// A block's report is lost if it has no output.
+type Step = compress(Kind, Small, Small?, Small) | send(Small, Small)
+
+test "whatever is reported, a level's trials are a whole interval of bytes apart" (
+  steps: List<Step>,
+) {
+  var chooser = Chooser<Int>.new([1, 9], Options { retest_interval: 2 })
+  var bytes_seen = Map<Kind, Int>(), not_before = Map<(Kind, Int), Int>()
+  for _ in 0..5 {
+    for step in steps {
+      match step {
+        :send(bytes, micros) => chooser.record_send(bytes, micros * 1us)
+        :compress(kind, size, output, micros) => {
+          choice = chooser.choose(kind.name, size, idle)
+          if output is some(bytes) { chooser.record_block(choice, bytes, micros * 1us) }
+          seen = (bytes_seen.get(kind) else 0) + size
+          bytes_seen[kind] = seen
+          if choice.reason is :trial {
+            level = choice.level else panic("a trial has a level")
+            expect seen > (not_before.get((kind, level)) else 0)
+            not_before[(kind, level)] = seen + 2 * 2 * size
+          }
+        }
+      }
+    }
+  }
+}
