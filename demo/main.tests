@@ -1,0 +1,16 @@
+import system { FakeLog, FakeStdout }
+
+test "effort falls as the link speeds up, and video is passed through" {
+  var stdout = FakeStdout.new()
+  code = with Console = edit stdout, Log = FakeLog.new() { main() }
+  expect code == 0
+  expect stdout.out.utf8_lossy().lines() == [
+    "       kind  link kB/s     passed       fast     middle       best bottleneck",
+    "       logs        200          0          6          6        488       link",
+    "       logs     10,000          0          5        459         36   balanced",
+    "       logs    100,000          0        402         98          0   balanced",
+    "       logs  2,000,000        476         23          1          0       link",
+    "      video     10,000        486          6          6          2       link",
+    "Saved 241,779,720 of 625,000,000 bytes.",
+  ]
+}
