@@ -14,7 +14,7 @@ pub type Interval = Int where it >= 1
 pub data Options {
   // A level that saves less than this on a kind is taken to save nothing.
   min_savings_percent: Percent = 2,
-  // On average, at least this many blocks of a kind pass for each one that's a retest.
+  // In the long run, retests get at most one in this many of a kind's bytes.
   retest_interval: Interval = 32,
 }
 
