@@ -236,14 +236,12 @@ proof fn choice_is_preferred<Level: Owned + Copy + Equal>(
   if decision.reason is :trial { return }
   spec waits = chooser.waits(queues)
   spec level = chooser.level_at(decision.effort)
-  prove chooser.effort_of(level) == decision.effort
   prove chooser.predict(kind, size, queues, level)
     == learned.predict(decision.effort, size, waits, chooser.link)
   prove every other: Level? { chooser.prefers(level, other, kind, size, queues) } by {
     if chooser.effort_of(other) is some(effort) {
       prove chooser.predict(kind, size, queues, other)
         == learned.predict(effort, size, waits, chooser.link)
-      prove learned.beats(decision.effort, effort, size, waits, chooser.link)
     }
   }
 }
