@@ -10,15 +10,18 @@ const memory = 8.0
 pub fn Meter.new() -> Meter { Meter {} }
 
 pub fn Meter.add(edit self, input: Size, output: Size, took: Duration) {
-  micros = F64(took.micros())
-
-  // A sample pushes out at most twice its own share of the sums, so that a run of tiny blocks
-  // doesn't erase what large ones showed. A stall, which moves no bytes, pushes out nothing.
-  share = max(share_of(F64(input), @input), share_of(micros, @micros))
-  kept = if input == 0 { 1.0 } else { 1.0 - min(2.0 * share, 1.0 / memory) }
+  kept = @share_kept(input, took)
   @input = @input * kept + F64(input)
   @output = @output * kept + F64(output)
-  @micros = @micros * kept + micros
+  @micros = @micros * kept + F64(took.micros())
+}
+
+// A sample pushes out at most twice its own share of the sums, so that a run of tiny blocks doesn't
+// erase what large ones showed. A stall, which moves no bytes, pushes out nothing.
+pub fn Meter.share_kept(self, input: Size, took: Duration) -> F64 {
+  if input == 0 { return 1.0 }
+  share = max(share_of(F64(input), @input), share_of(F64(took.micros()), @micros))
+  1.0 - min(2.0 * share, 1.0 / memory)
 }
 
 fn share_of(part: F64, whole: F64) -> F64 {
@@ -33,9 +36,4 @@ pub fn Meter.micros_per_byte(self) -> F64 { share_of(@micros, @input) }
 // Output bytes for each input byte. Until something is measured, sizes are taken to stay the same.
 pub fn Meter.ratio(self) -> F64 {
   if @is_measured() { @output / @input } else { 1.0 }
-}
-
-// Whether the output is smaller than the input, and by at least this much.
-pub fn Meter.saves(self, percent: Int) -> Bool {
-  @output < @input and (@input - @output) * 100.0 >= @input * F64(percent)
 }

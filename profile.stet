@@ -1,6 +1,7 @@
 // What has been learned about one kind of content, and the choice that follows from it.
 // An effort of 0 passes a block through, and the user's levels count up from 1.
 
+import ./findings { Findings, Percent }
 import ./meter { Meter }
 import ./pipeline { Prediction, Waits, Work }
 import ./schedule { Count, Schedule }
@@ -8,7 +9,6 @@ import ./schedule { Count, Schedule }
 // Without a limit, one freak timing could put a level's next trial off for good.
 const max_slowdown = 1000
 
-pub type Percent = Int where 0 <= it <= 100
 pub type Interval = Int where it >= 1
 
 pub data Options {
@@ -22,7 +22,7 @@ pub type Reason = earliest | incompressible | trial
 
 pub data Decision { effort: Size, reason: Reason }
 
-type Level { meter: Meter = Meter(), schedule: Schedule = Schedule() }
+type Level { findings: Findings = Findings(), schedule: Schedule = Schedule() }
 
 pub type Profile { levels: List<Level>, options: Options }
 
@@ -34,22 +34,18 @@ pub fn Profile.new(level_count: Size, options: Options) -> Profile {
 
 // Every level has been measured, and none of them saves enough to count.
 pub fn Profile.is_incompressible(self) -> Bool {
-  @levels.all(level => level.meter.is_measured() and not @saves_enough(level))
-}
-
-fn Profile.saves_enough(self, level: Level) -> Bool {
-  level.meter.saves(@options.min_savings_percent)
+  @levels.all(level => level.findings.saves_too_little())
 }
 
 // Returns none for a level that hasn't been measured on this kind.
 pub fn Profile.work(self, effort: Size, size: Size) -> Work? {
   if effort == 0 { return Work.passed_through(size) }
-  level = try @levels.get(effort - 1)
-  if not level.meter.is_measured() { return none }
-  work = Work.measured_by(level.meter, size)
+  found = (try @levels.get(effort - 1)).findings
+  if not found.meter.is_measured() { return none }
+  work = Work.measured_by(found.meter, size)
 
   // This is why passing an incompressible kind through is also the earliest way to deliver it.
-  if @saves_enough(level) { work } else { Work { ..work, output: F64(size) } }
+  if found.saves_enough() { work } else { Work { ..work, output: F64(size) } }
 }
 
 pub fn Profile.predict(self, effort: Size, size: Size, waits: Waits, link: Meter) -> Prediction? {
@@ -150,8 +146,8 @@ pub fn Profile.learn(edit self, decision: Decision, input: Size, output: Size, t
   edit level = @levels[decision.effort - 1]
 
   // Whatever was known before a trial is old, and would hide a change for many more trials.
-  if decision.reason is :trial { level.meter = Meter() }
-  level.meter.add(input, output, took)
+  if decision.reason is :trial { level.findings = Findings() }
+  level.findings.add(input, output, took, @options.min_savings_percent)
 }
 
 // The claims above are written in terms of these definitions, which are never compiled.

@@ -7,6 +7,7 @@ pub module
 
 must only panic explicitly
 
+import ./findings
 import ./meter { Meter }
 import ./pipeline { Backlog, Work }
 import ./profile { Decision, Profile }
@@ -14,7 +15,7 @@ import ./schedule
 
 pub type Interval = profile.Interval
 
-pub type Percent = profile.Percent
+pub type Percent = findings.Percent
 
 pub type Elapsed = pipeline.Elapsed
 

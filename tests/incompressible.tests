@@ -27,6 +27,16 @@ test "the least saving that counts is an option" {
   expect with_video(block, Options { min_savings_percent: 0 }).is_incompressible("video")
 }
 
+test "a kind that keeps saving just the least that counts is never passed through" {
+  percent = each(1, 2, 10, 25, 30, 100)
+  var chooser = Chooser<Text>.new(["fast"], Options { min_savings_percent: percent })
+  chooser.record_send(block, 1000s)
+  output = block - block * percent / 100
+  for _ in 0..1000 {
+    expect run_block(edit chooser, "text", _ => (output, 1ms)).level == "fast"
+  }
+}
+
 test "a kind isn't incompressible just because the first level saves nothing" {
   var chooser = trained(1s)
   _ = run_block(edit chooser, "base64", _ => (block, 1ms))
