@@ -22,9 +22,9 @@ pub type Reason = earliest | incompressible | trial
 
 pub data Decision { effort: Size, reason: Reason }
 
-type Level { findings: Findings = Findings(), schedule: Schedule = Schedule() }
+pub data Level { findings: Findings = Findings(), schedule: Schedule = Schedule() }
 
-pub type Profile { levels: List<Level>, options: Options }
+pub type Profile { pub readonly levels: List<Level>, pub readonly options: Options }
 
 pub fn Profile.new(level_count: Size, options: Options) -> Profile {
   claim result.level_count() == level_count
@@ -56,7 +56,12 @@ pub fn Profile.decide(self, size: Size, waits: Waits, link: Meter) -> Decision {
   claim result.effort <= @level_count()
   claim if result.reason is not :trial { @is_earliest(result.effort, size, waits, link) }
   claim if result.reason is :trial { @may_try(result.effort, size) }
-  claim if @levels.any(level => @is_overdue(level.schedule, size)) { result.reason is :trial }
+  claim every at, level in @levels {
+    if level.schedule.is_overdue(size, @least_gap()) {
+      result.reason is :trial and result.effort <= at + 1
+    }
+  }
+
   claim (result.reason is :incompressible) == (@is_incompressible() and result.reason is not :trial)
   claim if result.reason is :incompressible { result.effort == 0 }
 
@@ -91,7 +96,9 @@ fn Profile.trial_gap(self) -> Count { @options.retest_interval.saturating_mul(@l
 
 fn Profile.due_trial(self, size: Size, link: Meter) -> Size? {
   claim if result is some(effort) { @may_try(effort, size) }
-  claim if @levels.any(level => @is_overdue(level.schedule, size)) { result is not none }
+  claim every at, level in @levels {
+    if level.schedule.is_overdue(size, @least_gap()) { result is some(effort) and effort <= at + 1 }
+  }
 
   for at, level in @levels {
     // A slowdown only ever delays a trial, so most blocks needn't work one out.
@@ -127,8 +134,15 @@ fn Profile.slowdown(self, effort: Size, link: Meter) -> Int {
 }
 
 pub fn Profile.note_decision(edit self, decision: Decision, size: Size) {
+  claim @options == old @options and @levels.size == old @levels.size
+  claim every at, before in old @levels { @has_noted(before, at, decision, size) }
+
   gap = @trial_gap()
   for at in 0..@levels.size {
+    invariant @levels.size == old @levels.size
+    invariant every done in 0..at { @has_noted((old @levels)[done], done, decision, size) }
+    invariant every left in at..@levels.size { identical(@levels[left], (old @levels)[left]) }
+
     edit timetable = @levels[at].schedule
     if at + 1 != decision.effort {
       timetable.note_skip(size)
@@ -154,19 +168,25 @@ pub fn Profile.learn(edit self, decision: Decision, input: Size, output: Size, t
 
 pub spec fn Profile.level_count(self) -> Int { @levels.size }
 
-// The bytes that must pass after a level's last trial, if it's no slower than the others.
-spec fn Profile.least_wait(self, timetable: Schedule) -> Int {
-  @options.retest_interval * @levels.size * timetable.trial_size
-}
+// The bytes that must pass for each byte of a level's last trial, if it's no slower than the
+// others.
+spec fn Profile.least_gap(self) -> Int { @options.retest_interval * @levels.size }
 
 spec fn Profile.may_try(self, effort: Int, size: Int) -> Bool {
-  if size == 0 or not (1 <= effort <= @levels.size) { return false }
-  timetable = @levels[effort - 1].schedule
-  timetable.bytes_since + size > @least_wait(timetable)
+  1 <= effort <= @levels.size and @levels[effort - 1].schedule.allows_trial(size, @least_gap())
 }
 
-spec fn Profile.is_overdue(self, timetable: Schedule, size: Int) -> Bool {
-  size > 0 and min(timetable.bytes_since + size, Int.max_value()) > 1000 * @least_wait(timetable)
+spec fn Profile.has_noted(self, before: Level, at: Int, decision: Decision, size: Int) -> Bool {
+  level = @levels.get(at) else return false
+  is_trial = decision.reason is :trial
+  identical(level.findings, before.findings)
+    and level.schedule.has_counted(
+      before.schedule,
+      size,
+      at + 1 == decision.effort,
+      is_trial,
+      @least_gap(),
+    )
 }
 
 pub spec fn Profile.is_earliest(self, effort: Size, size: Size, waits: Waits, link: Meter) -> Bool {

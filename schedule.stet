@@ -31,3 +31,27 @@ pub fn Schedule.note_use(edit self, size: Size, gap: Count) {
 pub fn Schedule.note_skip(edit self, size: Size) {
   @bytes_since = @bytes_since.saturating_add(size)
 }
+
+// Claims about retests are written in terms of these definitions, which are never compiled.
+
+pub spec fn Schedule.allows_trial(self, size: Int, gap: Int) -> Bool {
+  size > 0 and @bytes_since + size > gap * @trial_size
+}
+
+pub spec fn Schedule.is_overdue(self, size: Int, gap: Int) -> Bool {
+  size > 0 and min(@bytes_since + size, Int.max_value()) > 1000 * gap * @trial_size
+}
+
+// Whether this is `before` with one more block counted. `is_ours` says that it went to this level.
+pub spec fn Schedule.has_counted(
+  self,
+  before: Schedule,
+  size: Int,
+  is_ours: Bool,
+  is_trial: Bool,
+  gap: Int,
+) -> Bool {
+  if is_ours and is_trial { return @trial_size == size and @bytes_since == 0 }
+  count = if is_ours { before.bytes_since - gap * size } else { before.bytes_since + size }
+  @trial_size == before.trial_size and @bytes_since == min(max(count, 0), Int.max_value())
+}

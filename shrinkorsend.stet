@@ -11,7 +11,7 @@ import ./findings
 import ./meter { Meter }
 import ./pipeline { Backlog, Work }
 import ./profile { Decision, Profile }
-import ./schedule
+import ./schedule { Schedule }
 
 pub type Interval = profile.Interval
 
@@ -71,11 +71,21 @@ pub type Chooser<Level: Owned + Copy + Equal> {
     every earlier in 0..at { @levels[earlier] != @levels[at] }
   }
   claim every _, learned in @profiles { learned.level_count() == @levels.size }
+  claim every _, learned in @profiles { learned.options == @options }
+  claim every pub method { @levels == old @levels and @options == old @options }
   claim every pub method except [record_block] { @totals == old @totals }
+  claim every pub method except [choose] {
+    every kind: Text { @has_same_schedules(old self, kind) }
+  }
 
 // List the levels from the least effort to the most. Leave out passing through, which is built in.
 pub fn Chooser.new(take levels: List<Level>, options: Options = Options {}) -> Chooser<Level>
     fails Problem {
+  claim fails == (levels.is_empty() or any at, level in levels { levels[..at].has(level) })
+  claim if succeeds {
+    result.levels == levels and result.options == options and result.profiles.is_empty()
+  }
+
   claim if succeeds {
     result.totals.input_bytes == 0 and result.totals.output_bytes == 0
   }
@@ -104,6 +114,32 @@ pub fn Chooser.choose(edit self, kind: Str, size: Size, queues: Queues) -> Choic
   }
 
   claim if (old self).is_incompressible(kind) { result.level is none or result.reason is :trial }
+
+  // No trial comes before its interval, and one that's overdue only gives way to less effort.
+  claim if result.reason is :trial {
+    result.level is some(level)
+      and @levels.has(level)
+      and (old self).schedule(kind, level).allows_trial(size, @gap())
+  }
+
+  claim every at, level in @levels {
+    if (old self).schedule(kind, level).is_overdue(size, @gap()) {
+      result.reason is :trial and result.level is some(tried) and @levels[..at + 1].has(tried)
+    }
+  }
+
+  // The whole block counts toward this kind's retests, and toward no other's.
+  claim every level in @levels {
+    @schedule(kind, level).has_counted(
+      (old self).schedule(kind, level),
+      size,
+      result.level == level,
+      result.reason is :trial,
+      @gap(),
+    )
+  }
+
+  claim every other: Text { other == kind or @has_same_schedules(old self, other) }
 
   waits = @waits(queues)
   edit learned = @profiles.get_or_insert_by(kind, () => Profile(@levels.size, @options))
@@ -188,6 +224,21 @@ fn Chooser.level_at(self, effort: Size) -> Level? {
   require effort <= @levels.size
 
   if effort == 0 { none } else { @levels[effort - 1] }
+}
+
+// The claims above are written in terms of these definitions, which are never compiled.
+
+// The bytes that must pass between a level's trials, for each byte of the earlier one.
+internal spec fn Chooser.gap(self) -> Int { @options.retest_interval * @levels.size }
+
+internal spec fn Chooser.schedule(self, kind: Str, level: Level) -> Schedule {
+  learned = @profiles.get(kind) else return Schedule()
+  at = @levels.find(level) else return Schedule()
+  learned.levels[at].schedule
+}
+
+spec fn Chooser.has_same_schedules(self, before: Chooser<Level>, kind: Str) -> Bool {
+  every level in @levels { @schedule(kind, level) == before.schedule(kind, level) }
 }
 
 // Whether `level` is predicted to deliver the block sooner than `other`, or as soon and with no

@@ -1,4 +1,4 @@
-import shrinkorsend { Chooser, Options }
+import shrinkorsend { Chooser, Options, Queues }
 import ./helpers { block, compress_text, idle, run_block, trained }
 
 const often = Options { retest_interval: 5 }
@@ -90,6 +90,46 @@ test "one kind's blocks don't bring another's retest forward" {
   _ = trials(edit chooser, "video", 2, compress_noise)
   _ = trials(edit chooser, "text", 100, compress_text)
   expect trials(edit chooser, "video", 10, compress_noise) == ["9 fast"]
+}
+
+test "retests are as many blocks apart, whatever the size of the blocks" {
+  size = each(1, 4096, 64 * block, 1 << 33, 1 << 56)
+  var chooser = Chooser<Text>.new(["fast"], often)
+  for at in 0..30 {
+    choice = chooser.choose("video", size, idle)
+    expect (choice.reason is :trial) == (at % 6 == 0)
+    chooser.record_block(choice, size, 1ms)
+  }
+}
+
+test "a trial on a large block isn't repeated until small ones have made up its interval" {
+  var chooser = Chooser<Text>.new(["fast"], often)
+  chooser.record_block(chooser.choose("video", 100 * block, idle), 100 * block, 100ms)
+  expect trials(edit chooser, "video", 510, compress_noise) == ["500 fast", "506 fast"]
+}
+
+// After each whole block, which goes to "fast", a queue for the link makes "best" worth it for a
+// smaller one. Returns how many such pairs go by before "best" is retested.
+fn pairs_before_retest(size: Size) -> Int? {
+  var chooser = trained(100ms, often)
+  for at in 0..200 {
+    if run_block(edit chooser, "text", compress_text).reason is :trial { return at }
+    choice = chooser.choose("text", size, Queues { link: block })
+    expect choice.level == "best"
+    if choice.reason is :trial { return at }
+    chooser.record_block(choice, size / 4, size / 10 * 1us)
+  }
+
+  none
+}
+
+test "a level that's only chosen for the odd tiny block is still retested" {
+  expect pairs_before_retest(1000) == 20
+}
+
+test "each use of a level puts its retest off by the interval for that block's size" {
+  expect pairs_before_retest(30_000) == 28  // Each pair counts for 1 - 5 × 2 × 0.03 blocks, of 20.
+  expect pairs_before_retest(100_000) is none  // It gets as many bytes as trials could give it.
 }
 
 type Kind = text | video
