@@ -83,7 +83,7 @@ pub fn Chooser.new(take levels: List<Level>, options: Options = Options {}) -> C
     fails Problem {
   claim fails == (levels.is_empty() or any at, level in levels { levels[..at].has(level) })
   claim if succeeds {
-    result.levels == levels and result.options == options and result.profiles.is_empty()
+    result.was_made_with(levels, options) and result.profiles.is_empty()
   }
 
   claim if succeeds {
@@ -227,6 +227,10 @@ fn Chooser.level_at(self, effort: Size) -> Level? {
 }
 
 // The claims above are written in terms of these definitions, which are never compiled.
+
+internal spec fn Chooser.was_made_with(self, levels: [Level], options: Options) -> Bool {
+  @levels == levels and @options == options
+}
 
 // The bytes that must pass between a level's trials, for each byte of the earlier one.
 internal spec fn Chooser.gap(self) -> Int { @options.retest_interval * @levels.size }

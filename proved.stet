@@ -1,0 +1,127 @@
+// Laws about whole runs. Each makes any list of calls on a new Chooser, and claims something of
+// just what its user gave it and got back. The package's users can't import this file.
+
+import ./schedule { Schedule }
+import ./shrinkorsend { Choice, Chooser, Options, Queues }
+
+// A report needn't match a choice, so it can be late, repeated, lost or made up.
+pub type Call =
+  | choose(Text, Size, Queues)
+  | record_block(Choice<Int>, Size, Duration)
+  | record_send(Size, Duration)
+
+// Trials neither crowd out real work nor stop for good. This holds for any `kind` and `level`.
+pub fn trials_keep_pace(
+  levels: List<Int>,
+  options: Options,
+  calls: [Call],
+  kind: Text,
+  level: Int,
+) -> List<Choice<Int>> {
+  require levels.has(level)
+
+  spec gap = options.retest_interval * levels.size
+
+  claim if succeeds { tally(result, kind, level).is_within_share(gap) }
+  claim if succeeds { not tally(result, kind, level).is_neglected(gap) }
+
+  var chooser = Chooser<Int>.new(levels, options), choices = List<Choice<Int>>()
+  for call in calls {
+    invariant chooser.was_made_with(levels, options)
+    invariant tally(choices, kind, level).agrees_with(chooser.schedule(kind, level), gap)
+
+    match call {
+      :choose(name, size, queues) => {
+        spec seen = tally(choices, kind, level)
+        spec before = chooser.schedule(kind, level)
+        choice = chooser.choose(name, size, queues)
+        spec after = chooser.schedule(kind, level)
+        prove if name == kind { seen.after(choice, level).agrees_with(after, gap) } by {
+          still_agrees(seen, choice, level, before, after, gap)
+        }
+
+        choices.push(choice)
+      }
+      :record_block(choice, output, took) => chooser.record_block(choice, output, took) catch _ {}
+      :record_send(bytes, took) => chooser.record_send(bytes, took) catch _ {}
+    }
+  }
+
+  choices
+}
+
+// How one kind's blocks have been shared out, as one level sees it.
+spec data Tally {
+  all_bytes: Int = 0,
+  // The bytes of the level's latest trial, and of all those before it.
+  last_trial: Int = 0,
+  earlier_trials: Int = 0,
+  // The bytes since its latest trial that went to this level, and those that didn't.
+  used: Int = 0,
+  skipped: Int = 0,
+  // The latest block wasn't empty, and yet no level was tried on it.
+  missed_a_chance: Bool = false,
+}
+
+spec fn tally(choices: [Choice<Int>], kind: Str, level: Int) -> Tally {
+  choice = choices.last() else return Tally {}
+  before = tally(choices[..choices.size - 1], kind, level)
+  if choice.kind == kind { before.after(choice, level) } else { before }
+}
+
+spec fn Tally.after(self, choice: Choice<Int>, level: Int) -> Tally {
+  size = choice.size
+  is_trial = choice.reason is :trial
+  next = Tally { ..self, all_bytes: @all_bytes + size, missed_a_chance: size > 0 and not is_trial }
+  if choice.level != level { return Tally { ..next, skipped: @skipped + size } }
+  if not is_trial { return Tally { ..next, used: @used + size } }
+  Tally {
+    all_bytes: next.all_bytes,
+    last_trial: size,
+    earlier_trials: @earlier_trials + @last_trial,
+  }
+}
+
+// Apart from its latest, a level's trials have had at most one in `gap` of the kind's bytes.
+spec fn Tally.is_within_share(self, gap: Int) -> Bool { gap * @earlier_trials <= @all_bytes }
+
+// A block could have been its trial, and left it over 1000 intervals behind, allowing for its use.
+// The counts stop at the largest Int, so nothing is claimed of a kind that has had more bytes.
+spec fn Tally.is_neglected(self, gap: Int) -> Bool {
+  @missed_a_chance
+    and @skipped - gap * @used > 1000 * gap * @last_trial
+    and @all_bytes <= Int.max_value()
+}
+
+// The chooser's own count is neither too high for the trials that it made, nor too low.
+spec fn Tally.agrees_with(self, schedule: Schedule, gap: Int) -> Bool {
+  schedule.trial_size == @last_trial
+    and schedule.bytes_since <= min(@all_bytes - gap * @earlier_trials, @all_bytes)
+    and (schedule.bytes_since >= @skipped - gap * @used or @all_bytes > Int.max_value())
+    and not @is_neglected(gap)
+}
+
+proof fn still_agrees(
+  seen: Tally,
+  choice: Choice<Int>,
+  level: Int,
+  before: Schedule,
+  after: Schedule,
+  gap: Int,
+) {
+  require seen.agrees_with(before, gap) and gap >= 0
+  require after.has_counted(
+    before,
+    choice.size,
+    choice.level == level,
+    choice.reason is :trial,
+    gap,
+  )
+  require if choice.reason is :trial and choice.level == level {
+    before.allows_trial(choice.size, gap)
+  }
+
+  require if before.is_overdue(choice.size, gap) { choice.reason is :trial }
+
+  claim seen.after(choice, level).agrees_with(after, gap)
+}
