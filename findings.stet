@@ -1,6 +1,6 @@
 // What the reports say about one level on one kind of content.
 
-import ./meter { Meter }
+import ./meter { Meter, fade }
 
 pub type Percent = Int where 0 <= it <= 100
 
@@ -8,19 +8,26 @@ pub type Findings {
   pub readonly meter: Meter = Meter(),
   // The sum of the reports' margins, which fades along with the meter. Working it out from the
   // meter's sums would let rounding decide about a level that saves just the least that counts.
-  margin: F64 = 0.0,
+  pub readonly margin: F64 = 0.0,
 }
 
 pub fn Findings.new() -> Findings { Findings {} }
 
 // `least` is the least saving that counts.
 pub fn Findings.add(edit self, input: Size, output: Size, took: Duration, least: Percent) {
-  @margin = @margin * @meter.share_kept(input, took) + F64(margin_of(input, output, least))
+  require took >= 0s
+
+  claim @has_added(old self, input, output, took, least)
+
+  @margin = fade(@margin, @meter.share_kept(input, took), margin_of(input, output, least))
   @meter.add(input, output, took)
 }
 
 // By how many hundredths of a byte a block saved more than it had to. Saving nothing never counts.
 fn margin_of(input: Size, output: Size, least: Percent) -> Int {
+  claim if shrank(input, output, least) { result >= 0 } else { result <= 0 }
+  claim if input > 0 and not shrank(input, output, least) { result < 0 }
+
   if input == 0 and output == 0 { return 0 }
   100 * input - max(least * input, 1) - 100 * output
 }
@@ -28,3 +35,33 @@ fn margin_of(input: Size, output: Size, least: Percent) -> Int {
 pub fn Findings.saves_enough(self) -> Bool { @meter.is_measured() and @margin >= 0.0 }
 
 pub fn Findings.saves_too_little(self) -> Bool { @meter.is_measured() and @margin < 0.0 }
+
+// Whether a block saved enough to count.
+pub spec fn shrank(input: Int, output: Int, least: Int) -> Bool {
+  output < input and 100 * (input - output) >= least * input
+}
+
+// Whether this is `before` with one more report. A report never tips the verdict against itself.
+pub spec fn Findings.has_added(
+  self,
+  before: Findings,
+  input: Size,
+  output: Size,
+  took: Duration,
+  least: Int,
+) -> Bool {
+  @meter.has_added(before.meter, input, output, took)
+    and @meter.is_measured() == (input > 0 or before.meter.is_measured())
+    and if shrank(input, output, least) {
+      if before.is_in_favor() { @is_in_favor() }
+    } else {
+      if before.is_against() { @is_against() }
+    }
+}
+
+// Both of these are true before the first report.
+pub spec fn Findings.is_in_favor(self) -> Bool { @margin >= 0.0 }
+
+pub spec fn Findings.is_against(self) -> Bool {
+  if @meter.is_measured() { @margin < 0.0 } else { @margin <= 0.0 }
+}

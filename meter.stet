@@ -2,7 +2,12 @@
 
 // Running sums in which old samples fade. Speeds and ratios are quotients of these sums, so a large
 // block counts for more than a small one, and a block that's too quick for the clock does no harm.
-pub type Meter { input: F64 = 0.0, output: F64 = 0.0, micros: F64 = 0.0 }
+pub type Meter {
+  pub readonly input: F64 = 0.0,
+  pub readonly output: F64 = 0.0,
+  pub readonly micros: F64 = 0.0,
+}
+  claim @input >= 0.0 and @output >= 0.0 and @micros >= 0.0
 
 // The sums settle at about this many samples.
 const memory = 8.0
@@ -10,15 +15,40 @@ const memory = 8.0
 pub fn Meter.new() -> Meter { Meter {} }
 
 pub fn Meter.add(edit self, input: Size, output: Size, took: Duration) {
+  require took >= 0s
+
+  claim @has_added(old self, input, output, took)
+  claim @is_measured() == (input > 0 or (old self).is_measured())
+
   kept = @share_kept(input, took)
-  @input = @input * kept + F64(input)
-  @output = @output * kept + F64(output)
-  @micros = @micros * kept + F64(took.micros())
+  @input = fade(@input, kept, input)
+  @output = fade(@output, kept, output)
+  @micros = fade(@micros, kept, took.micros())
+}
+
+pub fn fade(sum: F64, kept: F64, sample: Int) -> F64 {
+  proved require 0.875 <= kept <= 1.0
+
+  // Rounding never gives a sum another sign than its samples had.
+  claim if sum >= 0.0 and sample >= 0 { result >= 0.0 }
+  claim if sum >= 0.0 and sample > 0 { result > 0.0 }
+  claim if sum <= 0.0 and sample <= 0 { result <= 0.0 }
+  claim if sum <= 0.0 and sample < 0 { result < 0.0 }
+
+  prove if sum >= 0.0 { sum * kept >= 0.0 }
+  prove if sum <= 0.0 { sum * kept <= 0.0 }
+  prove if sample >= 0 { F64(sample) >= 0.0 }
+  sum * kept + F64(sample)
 }
 
 // A sample pushes out at most twice its own share of the sums, so that a run of tiny blocks doesn't
 // erase what large ones showed. A stall, which moves no bytes, pushes out nothing.
 pub fn Meter.share_kept(self, input: Size, took: Duration) -> F64 {
+  require took >= 0s
+
+  // However odd a sample is, it pushes out no more than an eighth.
+  claim 0.875 <= result <= 1.0
+
   if input == 0 { return 1.0 }
   share = max(share_of(F64(input), @input), share_of(F64(took.micros()), @micros))
   1.0 - min(2.0 * share, 1.0 / memory)
@@ -36,4 +66,20 @@ pub fn Meter.micros_per_byte(self) -> F64 { share_of(@micros, @input) }
 // Output bytes for each input byte. Until something is measured, sizes are taken to stay the same.
 pub fn Meter.ratio(self) -> F64 {
   if @is_measured() { @output / @input } else { 1.0 }
+}
+
+// Whether this is `before` with one more sample, which counts in full while all the sums fade
+// alike.
+pub spec fn Meter.has_added(
+  self,
+  before: Meter,
+  input: Size,
+  output: Size,
+  took: Duration,
+) -> Bool {
+  if took < 0s { return false }
+  kept = before.share_kept(input, took)
+  identical(@input, before.input * kept + F64(input))
+    and identical(@output, before.output * kept + F64(output))
+    and identical(@micros, before.micros * kept + F64(took.micros()))
 }

@@ -155,7 +155,7 @@ pub fn Profile.note_decision(edit self, decision: Decision, size: Size) {
 }
 
 pub fn Profile.learn(edit self, decision: Decision, input: Size, output: Size, took: Duration) {
-  require 1 <= decision.effort <= @levels.size
+  require 1 <= decision.effort <= @levels.size, took >= 0s
 
   edit level = @levels[decision.effort - 1]
 
@@ -212,5 +212,12 @@ proof fn passing_through_is_earliest(profile: Profile, size: Size, waits: Waits,
 
   prove every other in 0..=profile.levels.size { profile.beats(0, other, size, waits, link) } by {
     prove profile.work(other, size) is some(work) and identical(work.output, F64(size))
+    if profile.work(other, size) is some(work) { no_gain_without_savings(work, size, waits, link) }
   }
+}
+
+proof fn no_gain_without_savings(work: Work, size: Size, waits: Waits, link: Meter) {
+  require identical(work.output, F64(size))
+  claim pipeline.predict(Work.passed_through(size), waits, link).delivery
+    <= pipeline.predict(work, waits, link).delivery
 }

@@ -7,7 +7,7 @@ pub module
 
 must only panic explicitly
 
-import ./findings
+import ./findings { Findings }
 import ./meter { Meter }
 import ./pipeline { Backlog, Work }
 import ./profile { Decision, Profile }
@@ -67,6 +67,7 @@ pub type Chooser<Level: Owned + Copy + Equal> {
   processor: Meter,
   pub readonly totals: Totals,
 }
+  claim not @levels.is_empty()
   claim every at in 0..@levels.size {
     every earlier in 0..at { @levels[earlier] != @levels[at] }
   }
@@ -74,6 +75,15 @@ pub type Chooser<Level: Owned + Copy + Equal> {
   claim every _, learned in @profiles { learned.options == @options }
   claim every pub method { @levels == old @levels and @options == old @options }
   claim every pub method except [record_block] { @totals == old @totals }
+  claim every pub method except [record_block] { identical(@processor, old @processor) }
+  claim every pub method except [record_block] {
+    every kind: Text {
+      every level in @levels {
+        identical(@found(kind, level), (old self).found(kind, level))
+      }
+    }
+  }
+  claim every pub method except [record_send] { identical(@link, old @link) }
   claim every pub method except [choose] {
     every kind: Text { @has_same_schedules(old self, kind) }
   }
@@ -168,6 +178,26 @@ pub fn Chooser.record_block(edit self, choice: Choice<Level>, output: Size, took
       and @totals.bytes_saved() == (old @totals).bytes_saved() + choice.size - output
   }
 
+  // Every block counts toward the bottleneck, even one that was passed through.
+  claim if succeeds {
+    @processor.has_added(old @processor, choice.size, output, took)
+  }
+
+  // The report adds to what's known of its kind and level, or replaces that if it's of a trial.
+  claim if succeeds and choice.level is some(level) {
+    before = if choice.reason is :trial { Findings() } else { (old self).found(choice.kind, level) }
+    @found(choice.kind, level)
+      .has_added(before, choice.size, output, took, @options.min_savings_percent)
+  }
+
+  // It says nothing about any other kind or level.
+  claim every kind: Text {
+    every level in @levels {
+      (kind == choice.kind and choice.level == level)
+        or identical(@found(kind, level), (old self).found(kind, level))
+    }
+  }
+
   effort = @effort_of(choice.level) else fail :unknown_level
   if took < 0s { fail :negative_time }
   input_bytes = @totals.input_bytes.checked_add(choice.size) else fail :total_too_large
@@ -186,6 +216,7 @@ pub fn Chooser.record_block(edit self, choice: Choice<Level>, output: Size, took
 pub fn Chooser.record_send(edit self, bytes: Size, took: Duration) fails Problem {
   claim fails == (took < 0s)
   claim if fails { identical(self, old self) }
+  claim if succeeds { @link.has_added(old @link, bytes, bytes, took) }
 
   if took < 0s { fail :negative_time }
   @link.add(bytes, bytes, took)
@@ -208,6 +239,8 @@ pub fn Chooser.predict(self, kind: Str, size: Size, queues: Queues, level: Level
 
 // Whether every level has been measured on this kind, and none saves `min_savings_percent`.
 pub fn Chooser.is_incompressible(self, kind: Str) -> Bool {
+  claim result == every level in @levels { @found(kind, level).saves_too_little() }
+
   @profiles.get(kind) is some(learned) and learned.is_incompressible()
 }
 
@@ -216,6 +249,8 @@ pub fn Chooser.is_incompressible(self, kind: Str) -> Bool {
 pub fn Chooser.bottleneck(self) -> Bottleneck? { pipeline.bottleneck(@processor, @link) }
 
 fn Chooser.effort_of(self, level: Level?) -> Size? {
+  claim if result is some(effort) { effort <= @levels.size }
+
   named = level else return 0
   (try @levels.find(named)) + 1
 }
@@ -239,6 +274,12 @@ internal spec fn Chooser.schedule(self, kind: Str, level: Level) -> Schedule {
   learned = @profiles.get(kind) else return Schedule()
   at = @levels.find(level) else return Schedule()
   learned.levels[at].schedule
+}
+
+internal spec fn Chooser.found(self, kind: Str, level: Level) -> Findings {
+  learned = @profiles.get(kind) else return Findings()
+  at = @levels.find(level) else return Findings()
+  learned.levels[at].findings
 }
 
 spec fn Chooser.has_same_schedules(self, before: Chooser<Level>, kind: Str) -> Bool {

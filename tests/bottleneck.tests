@@ -33,3 +33,23 @@ test "the bottleneck moves when the processor slows down" {
   for _ in 0..20 { _ = run_block(edit chooser, "text", _ => (100_000, 500ms)) }
   expect chooser.bottleneck() == :processor
 }
+
+test "blocks that are passed through count toward the bottleneck" {
+  var chooser = trained(1ms)
+  expect chooser.bottleneck() == :processor  // So far there have only been trials.
+  for _ in 0..60 {
+    expect run_block(edit chooser, "text", compress_text).level is none
+  }
+
+  expect chooser.bottleneck() == :link
+}
+
+test "time spent passing blocks through counts toward the bottleneck, but isn't predicted" {
+  var chooser = trained(1ms)
+  for _ in 0..100 {
+    expect run_block(edit chooser, "text", _ => (block, 1ms)).level is none
+  }
+
+  expect chooser.bottleneck() == :balanced
+  expect chooser.predict("text", block, idle, none)?.compress_time == 0s
+}
