@@ -1,6 +1,7 @@
 // Laws about whole runs. Each makes any list of calls on a new Chooser, and claims something of
 // just what its user gave it and got back. The package's users can't import this file.
 
+import ./findings { Findings, shrank }
 import ./schedule { Schedule }
 import ./shrinkorsend { Choice, Chooser, Options, Queues }
 
@@ -124,4 +125,82 @@ proof fn still_agrees(
   require if before.is_overdue(choice.size, gap) { choice.reason is :trial }
 
   claim seen.after(choice, level).agrees_with(after, gap)
+}
+
+pub data Report { choice: Choice<Int>, output: Size }
+
+// The reports of blocks that a chooser accepted, and what it then said of one kind.
+pub data Verdict { reports: List<Report>, is_incompressible: Bool }
+
+// Whether a kind is incompressible follows from the sizes that were reported. The case that's left
+// open is a level whose reports disagree, which the model in tests/ covers.
+pub fn verdict_follows_reports(
+  levels: List<Int>,
+  options: Options,
+  calls: [Call],
+  kind: Text,
+) -> Verdict {
+  spec least = options.min_savings_percent
+
+  claim if succeeds and every level in levels {
+    evidence(result.reports, kind, level, least).is_all_against()
+  } {
+    result.is_incompressible
+  }
+
+  claim if succeeds and result.is_incompressible {
+    every level in levels {
+      evidence(result.reports, kind, level, least).is_partly_against()
+    }
+  }
+
+  var chooser = Chooser<Int>.new(levels, options), reports = List<Report>()
+  for call in calls {
+    invariant chooser.was_made_with(levels, options)
+    invariant every level in levels {
+      evidence(reports, kind, level, least).agrees_with(chooser.found(kind, level))
+    }
+
+    match call {
+      :choose(name, size, queues) => _ = chooser.choose(name, size, queues)
+      :record_block(choice, output, took) => {
+        chooser.record_block(choice, output, took) catch _ { continue }
+        reports.push(Report { choice, output })
+      }
+      :record_send(bytes, took) => chooser.record_send(bytes, took) catch _ {}
+    }
+  }
+
+  Verdict { reports, is_incompressible: chooser.is_incompressible(kind) }
+}
+
+// What one level's reports on one kind have shown, from that of its latest trial on.
+spec data Evidence {
+  any_had_bytes: Bool = false,
+  any_shrank: Bool = false,
+  all_shrank: Bool = true,
+}
+
+spec fn evidence(reports: [Report], kind: Str, level: Int, least: Int) -> Evidence {
+  report = reports.last() else return Evidence {}
+  choice = report.choice
+  earlier = evidence(reports[..reports.size - 1], kind, level, least)
+  if choice.kind != kind or choice.level != level { return earlier }
+  before = if choice.reason is :trial { Evidence {} } else { earlier }
+  did_shrink = shrank(choice.size, report.output, least)
+  Evidence {
+    any_had_bytes: before.any_had_bytes or choice.size > 0,
+    any_shrank: before.any_shrank or did_shrink,
+    all_shrank: before.all_shrank and did_shrink,
+  }
+}
+
+spec fn Evidence.is_all_against(self) -> Bool { @any_had_bytes and not @any_shrank }
+
+spec fn Evidence.is_partly_against(self) -> Bool { @any_had_bytes and not @all_shrank }
+
+spec fn Evidence.agrees_with(self, found: Findings) -> Bool {
+  found.meter.is_measured() == @any_had_bytes
+    and (@any_shrank or found.is_against())
+    and (not @all_shrank or found.is_in_favor())
 }
