@@ -23,6 +23,11 @@ pub data Work { compress_micros: F64, output: F64 }
 pub fn Work.passed_through(size: Size) -> Work { Work { compress_micros: 0.0, output: F64(size) } }
 
 pub fn Work.measured_by(meter: Meter, size: Size) -> Work {
+  claim if meter.is_measured() {
+    identical(result.compress_micros, F64(size) * (meter.micros / meter.input))
+      and identical(result.output, F64(size) * (meter.output / meter.input))
+  }
+
   Work { compress_micros: F64(size) * meter.micros_per_byte(), output: F64(size) * meter.ratio() }
 }
 
@@ -37,6 +42,10 @@ pub fn predict(work: Work, waits: Waits, link: Meter) -> Prediction {
   // Compressing starts when the processor is free, and sending when both block and link are ready.
   claim result.delivery
     == max(waits.processor + result.compress_time, waits.link) + result.send_time
+  claim result.compress_time == elapsed(work.compress_micros)
+  claim if link.is_measured() {
+    result.send_time == elapsed(work.output * (link.micros / link.input))
+  }
 
   compress_time = elapsed(work.compress_micros)
   send_time = elapsed(work.output * link.micros_per_byte())
@@ -45,7 +54,11 @@ pub fn predict(work: Work, waits: Waits, link: Meter) -> Prediction {
 }
 
 // Like all arithmetic on Durations, this stops at the longest one, which is some 36,000 years.
-fn elapsed(micros: F64) -> Elapsed { micros.round().to_int_clamped(0, 1 << 60) * 1us }
+fn elapsed(micros: F64) -> Elapsed {
+  claim if 0.0 <= micros <= 1e13 { (F64(result.micros()) - micros).abs() <= 0.51 }
+
+  micros.round().to_int_clamped(0, 1 << 60) * 1us
+}
 
 type Queued { size: Int, work: Work } where size > 0
 
@@ -57,17 +70,30 @@ pub fn Backlog.new() -> Backlog { Backlog {} }
 
 // Adds a block behind the `queued` bytes that are still waiting, and forgets those that are done.
 pub fn Backlog.push(edit self, size: Size, work: Work, queued: Size) {
+  claim @has_pushed(old self, size, work, queued)
+
   (first, ahead) = @find_start(queued)
   done = if ahead > 0 { first - 1 } else { first }
-  for _ in 0..done { @blocks.pop_front() }
+  prove done <= 0 or bytes_in(@blocks.items()[done..]) >= queued
+  for dropped in 0..done {
+    invariant identical(@blocks.items(), (old @blocks).items()[dropped..])
+
+    @blocks.pop_front()
+  }
+
   if size > 0 { @blocks.push_back(Queued { size, work }) }
 }
 
 // Counts back `queued` bytes from the newest block. Returns the position of the oldest block that's
 // wholly waiting, and how many of the bytes are ahead of it.
 fn Backlog.find_start(self, queued: Size) -> (Size, Size) {
+  claim result.0 <= @blocks.size and result.1 + bytes_in(@blocks.items()[result.0..]) == queued
+  claim result.0 == 0 or result.1 < @blocks[result.0 - 1].size
+
   var first = @blocks.size, ahead = queued
   while first > 0 and @blocks[first - 1].size <= ahead {
+    invariant first <= @blocks.size and ahead + bytes_in(@blocks.items()[first..]) == queued
+
     first -= 1
     ahead -= @blocks[first].size
   }
@@ -77,6 +103,8 @@ fn Backlog.find_start(self, queued: Size) -> (Size, Size) {
 
 // `usual` prices any queued bytes that no choice accounts for.
 pub fn Backlog.waits(self, queues: Queues, link: Meter, usual: Meter) -> Waits {
+  claim result == @expected_waits(queues, link, usual)
+
   (first, ahead) = @find_start(queues.processor)
   head = if first > 0 {
     @blocks[first - 1].last_part(ahead)
@@ -88,7 +116,14 @@ pub fn Backlog.waits(self, queues: Queues, link: Meter, usual: Meter) -> Waits {
   per_byte = link.micros_per_byte()
   var processor_free = head.compress_micros
   var link_free = max(processor_free, F64(queues.link) * per_byte) + head.output * per_byte
+  spec blocks = @blocks.items()
   for at in first..@blocks.size {
+    invariant bytes_in(blocks[at..]) <= queues.processor
+    invariant identical(
+      Busy { processor: processor_free, link: link_free },
+      busy_with(blocks[..at], queues.processor - bytes_in(blocks[at..]), queues.link, link, usual),
+    )
+
     work = @blocks[at].work
     processor_free += work.compress_micros
     link_free = max(processor_free, link_free) + work.output * per_byte
@@ -116,4 +151,59 @@ pub fn bottleneck(processor: Meter, link: Meter) -> Bottleneck? {
   sending = processor.ratio() * link.micros_per_byte()
   if compressing > sending * imbalance { return :processor }
   if sending > compressing * imbalance { :link } else { :balanced }
+}
+
+// The claims above are written in terms of these definitions, which are never compiled.
+
+spec fn bytes_in(blocks: [Queued]) -> Int { blocks.sum(block => block.size) }
+
+// Whether this is `before` with one more block, and without any loss of those that are still
+// queued.
+pub spec fn Backlog.has_pushed(
+  self,
+  before: Backlog,
+  size: Size,
+  work: Work,
+  queued: Size,
+) -> Bool {
+  blocks = @blocks.items()
+  if size > 0
+      and not (blocks.last() is some(last) and last.size == size and identical(last.work, work)) {
+    return false
+  }
+
+  kept = if size > 0 { blocks[..blocks.size - 1] } else { blocks }
+  dropped = before.blocks.size - kept.size
+  dropped >= 0
+    and identical(kept, before.blocks.items()[dropped..])
+    and (dropped == 0 or bytes_in(kept) >= queued)
+}
+
+pub spec fn Backlog.expected_waits(self, queues: Queues, link: Meter, usual: Meter) -> Waits {
+  busy = busy_with(@blocks.items(), queues.processor, queues.link, link, usual)
+  Waits { processor: elapsed(busy.processor), link: elapsed(busy.link) }
+}
+
+// For how many microseconds each side has work.
+spec data Busy { processor: F64, link: F64 }
+
+spec fn after_block(compressed_at: F64, link_free: F64, work: Work, link: Meter) -> Busy {
+  sent_at = max(compressed_at, link_free) + work.output * link.micros_per_byte()
+  Busy { processor: compressed_at, link: sent_at }
+}
+
+// Sends the last `queued` bytes of `blocks` through both sides, behind the link's `unsent` bytes.
+spec fn busy_with(blocks: [Queued], queued: Size, unsent: Size, link: Meter, usual: Meter) -> Busy {
+  if blocks.last() is some(last) and last.size <= queued {
+    earlier = busy_with(blocks[..blocks.size - 1], queued - last.size, unsent, link, usual)
+    return after_block(earlier.processor + last.work.compress_micros, earlier.link, last.work, link)
+  }
+
+  head = if blocks.last() is some(last) {
+    last.last_part(queued)
+  } else {
+    Work.measured_by(usual, queued)
+  }
+
+  after_block(head.compress_micros, F64(unsent) * link.micros_per_byte(), head, link)
 }

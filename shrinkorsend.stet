@@ -84,6 +84,7 @@ pub type Chooser<Level: Owned + Copy + Equal> {
     }
   }
   claim every pub method except [record_send] { identical(@link, old @link) }
+  claim every pub method except [choose] { identical(@backlog, old @backlog) }
   claim every pub method except [choose] {
     every kind: Text { @has_same_schedules(old self, kind) }
   }
@@ -150,6 +151,14 @@ pub fn Chooser.choose(edit self, kind: Str, size: Size, queues: Queues) -> Choic
   }
 
   claim every other: Text { other == kind or @has_same_schedules(old self, other) }
+
+  // The block joins the queue at its chosen level's price, or else at that of recent blocks.
+  claim @backlog.has_pushed(
+    old @backlog,
+    size,
+    @expected_work(kind, size, result.level) else Work.measured_by(@processor, size),
+    queues.processor,
+  )
 
   waits = @waits(queues)
   edit learned = @profiles.get_or_insert_by(kind, () => Profile(@levels.size, @options))
@@ -223,11 +232,21 @@ pub fn Chooser.record_send(edit self, bytes: Size, took: Duration) fails Problem
 }
 
 // Predicts how long from now the processor and the link will next be free.
-pub fn Chooser.waits(self, queues: Queues) -> Waits { @backlog.waits(queues, @link, @processor) }
+pub fn Chooser.waits(self, queues: Queues) -> Waits {
+  claim result == @backlog.expected_waits(queues, @link, @processor)
+
+  @backlog.waits(queues, @link, @processor)
+}
 
 // Predicts how the next block would fare at a level, or passed through if `level` is none. Returns
 // none if that level hasn't been measured on this kind.
 pub fn Chooser.predict(self, kind: Str, size: Size, queues: Queues, level: Level?) -> Prediction? {
+  claim if @expected_work(kind, size, level) is some(work) {
+    result == pipeline.predict(work, @waits(queues), @link)
+  } else {
+    result is none
+  }
+
   effort = try @effort_of(level)
   waits = @waits(queues)
   if effort == 0 {
@@ -280,6 +299,18 @@ internal spec fn Chooser.found(self, kind: Str, level: Level) -> Findings {
   learned = @profiles.get(kind) else return Findings()
   at = @levels.find(level) else return Findings()
   learned.levels[at].findings
+}
+
+// A block is expected to go as its own kind and level have, in proportion to its size.
+spec fn Chooser.expected_work(self, kind: Str, size: Size, level: Level?) -> Work? {
+  named = level else return Work { compress_micros: 0.0, output: F64(size) }
+  found = @found(kind, named)
+  sums = found.meter
+  if not sums.is_measured() { return none }
+  Work {
+    compress_micros: F64(size) * (sums.micros / sums.input),
+    output: if found.saves_enough() { F64(size) * (sums.output / sums.input) } else { F64(size) },
+  }
 }
 
 spec fn Chooser.has_same_schedules(self, before: Chooser<Level>, kind: Str) -> Bool {
