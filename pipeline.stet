@@ -54,7 +54,7 @@ pub fn predict(work: Work, waits: Waits, link: Meter) -> Prediction {
 }
 
 // Like all arithmetic on Durations, this stops at the longest one, which is some 36,000 years.
-fn elapsed(micros: F64) -> Elapsed {
+pub fn elapsed(micros: F64) -> Elapsed {
   claim if 0.0 <= micros <= 1e13 { (F64(result.micros()) - micros).abs() <= 0.51 }
 
   micros.round().to_int_clamped(0, 1 << 60) * 1us
@@ -206,4 +206,15 @@ spec fn busy_with(blocks: [Queued], queued: Size, unsent: Size, link: Meter, usu
   }
 
   after_block(head.compress_micros, F64(unsent) * link.micros_per_byte(), head, link)
+}
+
+pub proof fn link_queue_alone(link: Meter, unsent: Size) {
+  require 1e-20 <= link.micros_per_byte() <= 1e20, unsent > 0
+  claim Backlog().expected_waits(Queues { link: unsent }, link, Meter())
+    == Waits { processor: 0s, link: elapsed(F64(unsent) * link.micros_per_byte()) }
+
+  spec per_byte = link.micros_per_byte()
+  spec wait = F64(unsent) * per_byte
+  prove 1e-21 <= wait <= 1e40 and identical(0.0 * per_byte, 0.0)
+  prove identical(max(0.0, wait) + 0.0, wait)
 }

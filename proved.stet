@@ -2,8 +2,10 @@
 // just what its user gave it and got back. The package's users can't import this file.
 
 import ./findings { Findings, shrank }
+import ./meter { Meter }
+import ./pipeline { elapsed }
 import ./schedule { Schedule }
-import ./shrinkorsend { Choice, Chooser, Options, Queues }
+import ./shrinkorsend { Choice, Chooser, Options, Prediction, Queues, Waits }
 
 // A report needn't match a choice, so it can be late, repeated, lost or made up.
 pub type Call =
@@ -203,4 +205,75 @@ spec fn Evidence.agrees_with(self, found: Findings) -> Bool {
   found.meter.is_measured() == @any_had_bytes
     and (@any_shrank or found.is_against())
     and (not @all_shrank or found.is_in_favor())
+}
+
+// Sizes up to a terabyte, and microseconds up to 12 days.
+pub type Modest = Int where 1 <= it <= 1 << 40
+
+// One trial is enough to price a block of any other size, whatever the chooser knew before.
+pub fn compress_time_follows_trial(
+  edit chooser: Chooser<Int>,
+  kind: Text,
+  level: Int,
+  input: Modest,
+  output: Size,
+  micros: Modest,
+  size: Modest,
+  queues: Queues,
+) -> Prediction? {
+  require size * i128(micros) <= i128(input) << 40
+
+  claim if succeeds {
+    result is some(prediction) and is_scaled(prediction.compress_time, micros, size, input)
+  }
+
+  chooser.record_block(Choice { kind, size: input, level, reason: :trial }, output, micros * 1us)
+  proof first_sample_is_exact(chooser.found(kind, level).meter, input, output, micros)
+  proof scaling_is_close(micros, size, input)
+  chooser.predict(kind, size, queues, level)
+}
+
+// The first send is enough to price both the link's queue and a block that's passed through.
+pub fn link_times_follow_send(
+  levels: List<Int>,
+  kind: Text,
+  sent: Modest,
+  micros: Modest,
+  size: Modest,
+) -> (Waits, Prediction?) {
+  require size * i128(micros) <= i128(sent) << 40
+
+  claim if succeeds {
+    result.0.processor == 0s and is_scaled(result.0.link, micros, size, sent)
+  }
+
+  claim if succeeds {
+    result.1 is some(prediction) and is_scaled(prediction.send_time, micros, size, sent)
+  }
+
+  var chooser = Chooser<Int>.new(levels)
+  chooser.record_send(sent, micros * 1us)
+  proof first_sample_is_exact(chooser.link_meter(), sent, sent, micros)
+  proof scaling_is_close(micros, size, sent)
+  proof pipeline.link_queue_alone(chooser.link_meter(), size)
+  (chooser.waits(Queues { link: size }), chooser.predict(kind, size, Queues {}, none))
+}
+
+// Whether `time` is within a microsecond of `micros` × `size` / `measured`, in exact arithmetic.
+spec fn is_scaled(time: Duration, micros: Int, size: Int, measured: Int) -> Bool {
+  (time.micros() * measured - micros * size).abs() <= measured
+}
+
+proof fn first_sample_is_exact(sums: Meter, input: Modest, output: Size, micros: Modest) {
+  require sums.has_added(Meter(), input, output, micros * 1us)
+  claim identical(sums.input, F64(input)) and identical(sums.micros, F64(micros))
+}
+
+proof fn scaling_is_close(micros: Modest, size: Modest, measured: Modest) {
+  require size * micros <= measured << 40
+  claim is_scaled(elapsed(F64(size) * (F64(micros) / F64(measured))), micros, size, measured)
+
+  spec scaled = F64(size) * (F64(micros) / F64(measured))
+  prove F64(size) * F64(micros) <= F64(measured) * 1.2e12
+  prove 0.0 <= scaled <= 2e12
 }

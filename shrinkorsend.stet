@@ -295,6 +295,8 @@ internal spec fn Chooser.schedule(self, kind: Str, level: Level) -> Schedule {
   learned.levels[at].schedule
 }
 
+internal spec fn Chooser.link_meter(self) -> Meter { @link }
+
 internal spec fn Chooser.found(self, kind: Str, level: Level) -> Findings {
   learned = @profiles.get(kind) else return Findings()
   at = @levels.find(level) else return Findings()
