@@ -1,0 +1,162 @@
+// A slow, plain chooser that follows README.md and NOTES.md. It keeps every choice and report, and
+// works each answer out from them afresh. It shares no code with the package, and mustn't.
+import shrinkorsend { Bottleneck, Choice, Options, Prediction, Waits }
+
+pub data Sample { input: Size, output: Size, micros: Size }
+pub data Report { choice: Choice<Int>, sample: Sample }
+
+// The processor's time and the output, for a block or for a byte.
+pub data Price { micros: F64, output: F64 }
+
+// Bytes in the processor's queue. They have no price if no choice accounts for them.
+pub data Waiting { size: Size, left: Size, price: Price? }
+
+pub data Model {
+  levels: List<Int>,
+  options: Options,
+  choices: List<Choice<Int>> = [],
+  reports: List<Report> = [],
+  sends: List<Sample> = [],
+}
+
+data Estimate { per_byte: Price, saves_enough: Bool }
+
+fn Model.estimate(self, samples: [Sample]) -> Estimate? {
+  var input = 0.0, output = 0.0, micros = 0.0, margin = 0.0
+  for sample in samples {
+    var share = 0.0
+    if sample.input > 0 and input > 0.0 { share = F64(sample.input) / input }
+    if sample.input > 0 and micros > 0.0 { share = max(share, F64(sample.micros) / micros) }
+    kept = max(1.0 - 2.0 * share, 7.0 / 8.0)
+    input = input * kept + F64(sample.input)
+    output = output * kept + F64(sample.output)
+    micros = micros * kept + F64(sample.micros)
+    needed = max(sample.input * @options.min_savings_percent, 1)
+    margin = margin * kept + F64((sample.input - sample.output) * 100 - needed)
+  }
+
+  if input == 0.0 { return none }
+  Estimate {
+    per_byte: Price { micros: micros / input, output: output / input },
+    saves_enough: margin >= 0.0,
+  }
+}
+
+fn Model.known(self, kind: Str, level: Int) -> Estimate? {
+  own = @reports.filter(report => report.choice.kind == kind and report.choice.level == level)
+  since = own.find_last_where(report => report.choice.reason is :trial) else 0
+  @estimate(own[since..].map(report => report.sample))
+}
+
+fn Model.recent(self) -> Price? { @estimate(@reports.map(report => report.sample))?.per_byte }
+
+fn Model.link_micros(self) -> F64? { @estimate(@sends)?.per_byte.micros }
+
+fn Price.times(self, size: Size) -> Price {
+  Price { micros: @micros * F64(size), output: @output * F64(size) }
+}
+
+const untouched = Price { micros: 0.0, output: 1.0 }
+
+pub fn Model.usual_price(self, size: Size) -> Price { (@recent() else untouched).times(size) }
+
+pub fn Model.price(self, kind: Str, size: Size, level: Int?) -> Price? {
+  named = level else return untouched.times(size)
+  known = try @known(kind, named)
+  output = if known.saves_enough { known.per_byte.output } else { 1.0 }
+  Price { micros: known.per_byte.micros, output }.times(size)
+}
+
+fn rounded(micros: F64) -> Duration { micros.round().to_int_clamped(0, 1 << 60) * 1us }
+
+pub fn Model.waits(self, queue: [Waiting], unsent: Size) -> Waits {
+  per_byte = @link_micros() else 0.0
+  var processor = 0.0, link = F64(unsent) * per_byte
+  for waiting in queue {
+    var price = waiting.price else @usual_price(waiting.left)
+    if waiting.price is not none and waiting.left < waiting.size {
+      price.micros = price.micros * F64(waiting.left) / F64(waiting.size)
+    }
+
+    processor += price.micros
+    link = max(link, processor) + price.output * per_byte
+  }
+
+  Waits { processor: rounded(processor), link: rounded(link) }
+}
+
+pub fn Model.predict(self, kind: Str, size: Size, waits: Waits, level: Int?) -> Prediction? {
+  price = try @price(kind, size, level)
+  compress_time = rounded(price.micros)
+  send_time = rounded(price.output * (@link_micros() else 0.0))
+  delivery = max(waits.processor + compress_time, waits.link) + send_time
+  Prediction { compress_time, send_time, delivery }
+}
+
+pub fn Model.is_incompressible(self, kind: Str) -> Bool {
+  @levels.all(level => @known(kind, level)?.saves_enough == false)
+}
+
+pub fn Model.bottleneck(self) -> Bottleneck? {
+  recent = try @recent()
+  sending = recent.output * (try @link_micros())
+  if max(recent.micros, sending) <= min(recent.micros, sending) * 1.25 { return :balanced }
+  if sending > recent.micros { :link } else { :processor }
+}
+
+// Passing through, and then each level.
+pub fn Model.efforts(self) -> List<Int?> {
+  var efforts: List<Int?> = [none]
+  for level in @levels { efforts.push(level) }
+  efforts
+}
+
+// How many times as long as the quickest choice a level takes, if it shrinks a block at least as
+// well as the levels before it do.
+fn Model.slowdown(self, kind: Str, at: Size) -> Int {
+  link = @link_micros() else return 1
+  prices = @efforts().map(level => @price(kind, 1, level))
+  own = prices[at + 1] else return 1
+  output = prices[1..at + 2].filter_map(price => price?.output).min() else panic("its own is one")
+  times = prices.filter_map(price => price.map(known => known.micros + known.output * link))
+  quickest = times.min() else panic("passing through has a price")
+  ((own.micros + output * link) / quickest).round().to_int_clamped(1, 1000)
+}
+
+fn Model.is_due(self, kind: Str, size: Size, at: Size) -> Bool {
+  gap = @options.retest_interval * @levels.size
+  var trial_size = 0, gone_by = 0
+  for choice in @choices {
+    if choice.kind != kind { continue }
+    if choice.level != @levels[at] {
+      gone_by += choice.size
+    } else if choice.reason is :trial {
+      trial_size = choice.size
+      gone_by = 0
+    } else {
+      gone_by = max(gone_by - gap * choice.size, 0)
+    }
+  }
+
+  size > 0 and gone_by + size > gap * @slowdown(kind, at) * trial_size
+}
+
+pub fn Model.choice(self, kind: Str, size: Size, waits: Waits) -> Choice<Int> {
+  for at, level in @levels {
+    if @is_due(kind, size, at) { return Choice { kind, size, level, reason: :trial } }
+  }
+
+  if @is_incompressible(kind) {
+    return Choice { kind, size, level: none, reason: :incompressible }
+  }
+
+  var ranked = List<(Duration, Size)>()
+  for at, level in @efforts() {
+    if @predict(kind, size, waits, level) is some(prediction) {
+      ranked.push((prediction.delivery, at))
+    }
+  }
+
+  ranked.sort()
+  Choice { kind, size, level: @efforts()[ranked[0].1], reason: :earliest }
+}
