@@ -3,6 +3,8 @@
 ## Open questions
 - **What if a kind shrinks by a hair?** SPEC.md wants both the earliest predicted delivery and incompressible kinds passed through, but on a slow link even a saving of 0.1% arrives sooner. So that both rules hold, a saving under `min_savings_percent` (2 by default) is predicted as no saving. Set it to 0 to chase every byte.
 - **Is there one processor, and do blocks stay in order?** SPEC.md says "the processor" and "the link", so predictions assume one of each, and that a block which is passed through still waits its turn. With a pool of compressors, the processor's wait is overestimated.
+- **Should the earliest delivery win even when it slows the whole run?** SPEC.md says so, and it does. But with a deep queue and very uneven blocks, those behind a large one spend processor time that later ones need. In a simulation with 32 blocks on their way, sizes from 12 kB to 12 MB and a 200 MB/s link, a run took 39% longer than at the best fixed level.
+- **Should a retest be allowed on a much larger block than the last?** It is, so that a trial on a tiny block is soon corrected, and the next retest then waits in proportion. But on a fast link, one slow trial on a large block can be most of a short run. With those sizes at 10 GB/s, 900 blocks took up to 17 times as long as at the best fixed level, and 200,000 took 8% longer.
 
 ## Rules that must always hold
 1. Outside trials, no other level is predicted to deliver my block sooner than the chosen one.

@@ -17,6 +17,8 @@ pub data Setup {
   noise_percent: Int = 20,
   // Every third block is of a kind that doesn't shrink.
   has_video: Bool = false,
+  // Each block has one of these sizes, picked at random.
+  sizes: List<Size> = [1_200_000],
 }
 
 pub type Policy = adaptive | fixed(Level?)
@@ -41,11 +43,12 @@ pub fn Run.time_after_warm_up(self) -> Duration {
   @trips[@trips.size - 1].delivered_at - @trips[warm_up - 1].delivered_at
 }
 
-const block = 1_200_000
-
 pub fn run(setup: Setup, policy: Policy, count: Size) -> Run {
   var chooser = Chooser<Level>.new(copy Level.all), trips = List<Trip>(), rng = random.new(7)
   var compressed = 0, processor_free = 0s, link_free = 0s
+
+  // This is apart from the noise, so every policy gets the same blocks.
+  var size_rng = random.new(11)
   for at in 0..count {
     sent = max(at - setup.window + 1, 0)
     now = if sent > 0 { trips[sent - 1].delivered_at } else { 0s }
@@ -64,6 +67,7 @@ pub fn run(setup: Setup, policy: Policy, count: Size) -> Run {
     }
 
     kind = if setup.has_video and at % 3 == 0 { "video" } else { "text" }
+    block = setup.sizes[size_rng.below(setup.sizes.size)]
     before = copy chooser
     var choice = chooser.choose(kind, block, queues)
     predicted = before.predict(kind, block, queues, choice.level)?.delivery
@@ -103,8 +107,8 @@ fn vary(amount: Int, setup: Setup, edit rng: random.Rng) -> Int {
 fn bytes_to_compress(trip: Trip, now: Duration) -> Int {
   left = trip.compressed_at - now
   if left >= trip.compress_time {
-    block
+    trip.choice.size
   } else {
-    block * left.micros() / trip.compress_time.micros()
+    trip.choice.size * left.micros() / trip.compress_time.micros()
   }
 }

@@ -2,6 +2,11 @@ import ./machine { Level, Run, Setup, run, warm_up }
 
 const count = 1000
 
+// The machine rounds its times down, so its speeds are only steady on multiples of 600,000 bytes.
+const one_size: List<Size> = [1_200_000]
+const near_sizes: List<Size> = [600_000, 1_200_000, 2_400_000]
+const far_sizes: List<Size> = [600_000, 6_000_000, 60_000_000, 600_000_000]
+
 fn best_fixed_time(setup: Setup) -> Duration {
   var best = run(setup, :fixed(none), count).time_after_warm_up()
   for level in Level.all {
@@ -25,6 +30,31 @@ test "once it has learned, it's within 6% of the best fixed level on any link" {
   expect run(setup, :adaptive, count).time_after_warm_up() * 100 <= best_fixed_time(setup) * 106
 }
 
+test "it's within 6% too with small blocks, large ones, or sizes that vary fourfold" {
+  mixes: List<List<Size>> = [[12_000], [120_000_000], near_sizes]
+  setup = Setup {
+    link_megabytes_per_second: each(1, 5, 20, 50, 200, 500, 1000, 10_000),
+    window: each(1, 32),
+    sizes: mixes[each(0..3)],
+  }
+
+  expect run(setup, :adaptive, count).time_after_warm_up() * 100 <= best_fixed_time(setup) * 106
+}
+
+// NOTES.md says why neither a short run's trials nor a deep queue keep to this bound.
+test "with no queue and sizes that vary a thousandfold, it's within 6% apart from its trials" {
+  setup = Setup {
+    link_megabytes_per_second: each(1, 5, 20, 50, 200, 500, 1000, 10_000),
+    window: 1,
+    sizes: far_sizes,
+  }
+
+  mixed = run(setup, :adaptive, count)
+  trials = mixed.trips[warm_up..].filter(trip => trip.choice.reason is :trial)
+  spent = trials.sum(trip => trip.compress_time.micros()) * 1us
+  expect (mixed.time_after_warm_up() - spent) * 100 <= best_fixed_time(setup) * 106
+}
+
 test "between two levels, mixing them keeps both sides busy and beats either" {
   setup = Setup { link_megabytes_per_second: each(50, 500), window: 4 }
   mixed = run(setup, :adaptive, count)
@@ -39,6 +69,7 @@ test "at steady speeds, blocks arrive when they were predicted to" {
     window: each(1, 4, 32),
     noise_percent: 0,
     has_video: true,
+    sizes: each(one_size, near_sizes, far_sizes),
   }
 
   for trip in run(setup, :adaptive, 300).trips[warm_up..] {
@@ -52,5 +83,18 @@ test "retests of a level that's far too slow don't hold up a fast link" {
   trials = long.trips[warm_up..].filter(trip => trip.choice.reason is :trial)
   expect trials.count(trip => trip.choice.level == :best) >= 1
   spent = trials.sum(trip => (trip.compress_time + trip.send_time).micros())
+  expect spent * 32 <= long.time_after_warm_up().micros()
+}
+
+test "whatever sizes retests fall on, all but each level's latest keep to their share of the time" {
+  long =
+    run(Setup { link_megabytes_per_second: 1000, window: 1, sizes: far_sizes }, :adaptive, 70_000)
+  var spent = 0
+  for level in Level.all {
+    trials = long.trips.filter(trip => trip.choice.reason is :trial and trip.choice.level == level)
+    expect trials.size >= 2
+    spent += trials[..trials.size - 1].sum(trip => (trip.compress_time + trip.send_time).micros())
+  }
+
   expect spent * 32 <= long.time_after_warm_up().micros()
 }
