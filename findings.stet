@@ -32,7 +32,11 @@ fn margin_of(input: Size, output: Size, least: Percent) -> Int {
   100 * input - max(least * input, 1) - 100 * output
 }
 
-pub fn Findings.saves_enough(self) -> Bool { @meter.is_measured() and @margin >= 0.0 }
+pub fn Findings.saves_enough(self) -> Bool {
+  claim result == (@meter.is_measured() and @is_in_favor())
+
+  @meter.is_measured() and @margin >= 0.0
+}
 
 pub fn Findings.saves_too_little(self) -> Bool { @meter.is_measured() and @margin < 0.0 }
 

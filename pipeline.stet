@@ -135,6 +135,13 @@ pub fn Backlog.waits(self, queues: Queues, link: Meter, usual: Meter) -> Waits {
 // What's left of a block that has `bytes` still to go through the compressor. Once it's started,
 // all of its output is yet to come.
 fn Queued.last_part(self, bytes: Size) -> Work {
+  claim if bytes == 0 {
+    identical(result, Work { compress_micros: 0.0, output: 0.0 })
+  } else {
+    identical(result.output, @work.output)
+      and identical(result.compress_micros, @work.compress_micros * F64(bytes) / F64(@size))
+  }
+
   if bytes == 0 { return Work.passed_through(0) }
   Work { ..@work, compress_micros: @work.compress_micros * F64(bytes) / F64(@size) }
 }
@@ -217,4 +224,7 @@ pub proof fn link_queue_alone(link: Meter, unsent: Size) {
   spec wait = F64(unsent) * per_byte
   prove 1e-21 <= wait <= 1e40 and identical(0.0 * per_byte, 0.0)
   prove identical(max(0.0, wait) + 0.0, wait)
+
+  // With nothing to compress, the link only has its own queue to send.
+  prove identical(busy_with([], 0, unsent, link, Meter()), Busy { processor: 0.0, link: wait })
 }

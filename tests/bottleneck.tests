@@ -53,3 +53,10 @@ test "time spent passing blocks through counts toward the bottleneck, but isn't 
   expect chooser.bottleneck() == :balanced
   expect chooser.predict("text", block, idle, none)?.compress_time == 0s
 }
+
+test "a block that grew needs the link for longer" {
+  var chooser = Chooser<Text>.new(["fast"])
+  chooser.record_send(block, 100ms)
+  _ = run_block(edit chooser, "video", _ => (2 * block, 100ms))
+  expect chooser.bottleneck() == :link
+}

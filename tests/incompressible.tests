@@ -1,4 +1,4 @@
-import shrinkorsend { Chooser, Options, Queues }
+import shrinkorsend { Choice, Chooser, Options, Queues }
 import ./helpers { block, compress_text, idle, run_block, trained }
 
 // On a very slow link, has found that both levels turn a block of "video" into `output` bytes.
@@ -50,4 +50,13 @@ test "a kind that stops shrinking is found out" {
   for _ in 0..20 { _ = run_block(edit chooser, "text", compress_text) }
   for _ in 0..60 { _ = run_block(edit chooser, "text", _ => (block, 1ms)) }
   expect chooser.is_incompressible("text")
+}
+
+test "an empty block's report doesn't tip a kind that saves just enough" {
+  var chooser = with_video(980_000)
+  for level in ["fast", "best"] {
+    chooser.record_block(Choice { kind: "video", size: 0, level, reason: :earliest }, 0, 0s)
+  }
+
+  expect not chooser.is_incompressible("video")
 }
