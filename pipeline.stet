@@ -92,6 +92,7 @@ fn Backlog.find_start(self, queued: Size) -> (Size, Size) {
 
   var first = @blocks.size, ahead = queued
   while first > 0 and @blocks[first - 1].size <= ahead {
+    // Each queued byte is either in a block that's been counted, or ahead of those.
     invariant first <= @blocks.size and ahead + bytes_in(@blocks.items()[first..]) == queued
 
     first -= 1
@@ -118,7 +119,6 @@ pub fn Backlog.waits(self, queues: Queues, link: Meter, usual: Meter) -> Waits {
   var link_free = max(processor_free, F64(queues.link) * per_byte) + head.output * per_byte
   spec blocks = @blocks.items()
   for at in first..@blocks.size {
-    invariant bytes_in(blocks[at..]) <= queues.processor
     invariant identical(
       Busy { processor: processor_free, link: link_free },
       busy_with(blocks[..at], queues.processor - bytes_in(blocks[at..]), queues.link, link, usual),

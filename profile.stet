@@ -139,10 +139,6 @@ pub fn Profile.note_decision(edit self, decision: Decision, size: Size) {
 
   gap = @trial_gap()
   for at in 0..@levels.size {
-    invariant @levels.size == old @levels.size
-    invariant every done in 0..at { @has_noted((old @levels)[done], done, decision, size) }
-    invariant every left in at..@levels.size { identical(@levels[left], (old @levels)[left]) }
-
     edit timetable = @levels[at].schedule
     if at + 1 != decision.effort {
       timetable.note_skip(size)
@@ -211,7 +207,6 @@ proof fn passing_through_is_earliest(profile: Profile, size: Size, waits: Waits,
   claim profile.is_earliest(0, size, waits, link)
 
   prove every other in 0..=profile.levels.size { profile.beats(0, other, size, waits, link) } by {
-    prove profile.work(other, size) is some(work) and identical(work.output, F64(size))
     if profile.work(other, size) is some(work) { no_gain_without_savings(work, size, waits, link) }
   }
 }

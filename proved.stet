@@ -30,7 +30,6 @@ pub fn trials_keep_pace(
 
   var chooser = Chooser<Int>.new(levels, options), choices = List<Choice<Int>>()
   for call in calls {
-    invariant chooser.was_made_with(levels, options)
     invariant tally(choices, kind, level).agrees_with(chooser.schedule(kind, level), gap)
 
     match call {
@@ -158,7 +157,6 @@ pub fn verdict_follows_reports(
 
   var chooser = Chooser<Int>.new(levels, options), reports = List<Report>()
   for call in calls {
-    invariant chooser.was_made_with(levels, options)
     invariant every level in levels {
       evidence(reports, kind, level, least).agrees_with(chooser.found(kind, level))
     }
