@@ -13,6 +13,9 @@
 4. Trials neither stop for good nor crowd out my real work.
 5. The bytes reported as saved are exactly my input bytes minus my output bytes, even if that's negative.
 6. A report that's refused changes nothing.
+7. A kind isn't called incompressible while all of some level's blocks save `min_savings_percent`, even if they save exactly that. It is once every level is measured and none of their blocks do.
+8. A report about one kind or level doesn't change what's known of another.
+9. Every block that I report counts toward the bottleneck, even one that was passed through.
 
 ## Other rules
 - Until the link has been measured, it's taken to be instant, so only trials are compressed.
