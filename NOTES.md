@@ -16,10 +16,12 @@
 7. A kind isn't called incompressible while all of some level's blocks save `min_savings_percent`, even if they save exactly that. It is once every level is measured and none of their blocks do.
 8. A report about one kind or level doesn't change what's known of another.
 9. Every block that I report counts toward the bottleneck, even one that was passed through.
+10. In whatever order I report blocks, an earlier one's report never erases a later one's.
 
 ## Other rules
 - Until the link has been measured, it's taken to be instant, so only trials are compressed.
 - A level that hasn't been measured on a kind has no prediction, and is only chosen for a trial. A trial that's never reported is repeated on the usual schedule.
+- A `Choice` that's built without a `number`, or has one that the chooser hasn't reached, counts as the latest so far.
 - A level that makes a kind larger is predicted to leave it the same size.
 - An empty block is passed through, and is never a trial.
 - If several levels are due for a trial, the one with the least effort goes first.

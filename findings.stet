@@ -9,16 +9,26 @@ pub type Findings {
   // The sum of the reports' margins, which fades along with the meter. Working it out from the
   // meter's sums would let rounding decide about a level that saves just the least that counts.
   pub readonly margin: F64 = 0.0,
+  // The highest number of any block in these sums.
+  pub readonly newest: Size = 0,
 }
 
 pub fn Findings.new() -> Findings { Findings {} }
 
 // `least` is the least saving that counts.
-pub fn Findings.add(edit self, input: Size, output: Size, took: Duration, least: Percent) {
+pub fn Findings.add(
+  edit self,
+  number: Size,
+  input: Size,
+  output: Size,
+  took: Duration,
+  least: Percent,
+) {
   require took >= 0s
 
-  claim @has_added(old self, input, output, took, least)
+  claim @has_added(old self, number, input, output, took, least)
 
+  @newest = max(@newest, number)
   @margin = fade(@margin, @meter.share_kept(input, took), margin_of(input, output, least))
   @meter.add(input, output, took)
 }
@@ -49,12 +59,14 @@ pub spec fn shrank(input: Int, output: Int, least: Int) -> Bool {
 pub spec fn Findings.has_added(
   self,
   before: Findings,
+  number: Int,
   input: Size,
   output: Size,
   took: Duration,
   least: Int,
 ) -> Bool {
   @meter.has_added(before.meter, input, output, took)
+    and @newest == max(before.newest, number)
     and @meter.is_measured() == (input > 0 or before.meter.is_measured())
     and if shrank(input, output, least) {
       if before.is_in_favor() { @is_in_favor() }

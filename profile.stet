@@ -150,14 +150,22 @@ pub fn Profile.note_decision(edit self, decision: Decision, size: Size) {
   }
 }
 
-pub fn Profile.learn(edit self, decision: Decision, input: Size, output: Size, took: Duration) {
+pub fn Profile.learn(
+  edit self,
+  decision: Decision,
+  number: Size,
+  input: Size,
+  output: Size,
+  took: Duration,
+) {
   require 1 <= decision.effort <= @levels.size, took >= 0s
 
   edit level = @levels[decision.effort - 1]
 
-  // Whatever was known before a trial is old, and would hide a change for many more trials.
-  if decision.reason is :trial { level.findings = Findings() }
-  level.findings.add(input, output, took, @options.min_savings_percent)
+  // Whatever was known before a trial is old, and would hide a change for many more trials. But
+  // if a later block was reported first, it's the trial that's old.
+  if decision.reason is :trial and number >= level.findings.newest { level.findings = Findings() }
+  level.findings.add(number, input, output, took, @options.min_savings_percent)
 }
 
 // The claims above are written in terms of these definitions, which are never compiled.

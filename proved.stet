@@ -5,7 +5,7 @@ import ./findings { Findings, shrank }
 import ./meter { Meter }
 import ./pipeline { elapsed }
 import ./schedule { Schedule }
-import ./shrinkorsend { Choice, Chooser, Options, Prediction, Queues, Waits }
+import ./shrinkorsend { Choice, Chooser, Count, Options, Prediction, Queues, Waits }
 
 // A report needn't match a choice, so it can be late, repeated, lost or made up.
 pub type Call =
@@ -128,7 +128,8 @@ proof fn still_agrees(
   claim seen.after(choice, level).agrees_with(after, gap)
 }
 
-pub data Report { choice: Choice<Int>, output: Size }
+// `choices_made` is how many blocks had been chosen for when the report came.
+pub data Report { choice: Choice<Int>, output: Size, choices_made: Count }
 
 // The reports of blocks that a chooser accepted, and what it then said of one kind.
 pub data Verdict { reports: List<Report>, is_incompressible: Bool }
@@ -155,17 +156,18 @@ pub fn verdict_follows_reports(
     }
   }
 
-  var chooser = Chooser<Int>.new(levels, options), reports = List<Report>()
+  var chooser = Chooser<Int>.new(levels, options), reports = List<Report>(), choices_made = 0
   for call in calls {
+    invariant choices_made == chooser.choices_made()
     invariant every level in levels {
       evidence(reports, kind, level, least).agrees_with(chooser.found(kind, level))
     }
 
     match call {
-      :choose(name, size, queues) => _ = chooser.choose(name, size, queues)
+      :choose(name, size, queues) => choices_made = chooser.choose(name, size, queues).number
       :record_block(choice, output, took) => {
         chooser.record_block(choice, output, took) catch _ { continue }
-        reports.push(Report { choice, output })
+        reports.push(Report { choice, output, choices_made })
       }
       :record_send(bytes, took) => chooser.record_send(bytes, took) catch _ {}
     }
@@ -174,11 +176,13 @@ pub fn verdict_follows_reports(
   Verdict { reports, is_incompressible: chooser.is_incompressible(kind) }
 }
 
-// What one level's reports on one kind have shown, from that of its latest trial on.
+// What one level's reports on one kind have shown, from that of its latest trial on. A trial
+// that's reported after a later block counts like any other block.
 spec data Evidence {
   any_had_bytes: Bool = false,
   any_shrank: Bool = false,
   all_shrank: Bool = true,
+  newest: Int = 0,
 }
 
 spec fn evidence(reports: [Report], kind: Str, level: Int, least: Int) -> Evidence {
@@ -186,12 +190,14 @@ spec fn evidence(reports: [Report], kind: Str, level: Int, least: Int) -> Eviden
   choice = report.choice
   earlier = evidence(reports[..reports.size - 1], kind, level, least)
   if choice.kind != kind or choice.level != level { return earlier }
-  before = if choice.reason is :trial { Evidence {} } else { earlier }
+  number = min(choice.number, report.choices_made)
+  before = if choice.reason is :trial and number >= earlier.newest { Evidence {} } else { earlier }
   did_shrink = shrank(choice.size, report.output, least)
   Evidence {
     any_had_bytes: before.any_had_bytes or choice.size > 0,
     any_shrank: before.any_shrank or did_shrink,
     all_shrank: before.all_shrank and did_shrink,
+    newest: max(earlier.newest, number),
   }
 }
 
@@ -201,6 +207,7 @@ spec fn Evidence.is_partly_against(self) -> Bool { @any_had_bytes and not @all_s
 
 spec fn Evidence.agrees_with(self, found: Findings) -> Bool {
   found.meter.is_measured() == @any_had_bytes
+    and found.newest == @newest
     and (@any_shrank or found.is_against())
     and (not @all_shrank or found.is_in_favor())
 }
@@ -208,11 +215,12 @@ spec fn Evidence.agrees_with(self, found: Findings) -> Bool {
 // Sizes up to a terabyte, and microseconds up to 12 days.
 pub type Modest = Int where 1 <= it <= 1 << 40
 
-// One trial is enough to price a block of any other size, whatever the chooser knew before.
+// One trial is enough to price a block of any other size, whatever earlier blocks showed.
 pub fn compress_time_follows_trial(
   edit chooser: Chooser<Int>,
   kind: Text,
   level: Int,
+  number: Count,
   input: Modest,
   output: Size,
   micros: Modest,
@@ -221,12 +229,21 @@ pub fn compress_time_follows_trial(
 ) -> Prediction? {
   require size * i128(micros) <= i128(input) << 40
 
-  claim if succeeds {
+  spec is_newest = number >= (old chooser).found(kind, level).newest
+
+  claim if succeeds and is_newest {
     result is some(prediction) and is_scaled(prediction.compress_time, micros, size, input)
   }
 
-  chooser.record_block(Choice { kind, size: input, level, reason: :trial }, output, micros * 1us)
-  proof first_sample_is_exact(chooser.found(kind, level).meter, input, output, micros)
+  trial = Choice { kind, size: input, level, reason: :trial, number }
+  chooser.record_block(trial, output, micros * 1us)
+  spec sums = chooser.found(kind, level).meter
+  prove if is_newest {
+    identical(sums.input, F64(input)) and identical(sums.micros, F64(micros))
+  } by {
+    first_sample_is_exact(sums, input, output, micros)
+  }
+
   proof scaling_is_close(micros, size, input)
   chooser.predict(kind, size, queues, level)
 }

@@ -27,7 +27,15 @@ pub type Reason = profile.Reason
 pub type Options = profile.Options
 
 // What to do with a block. If `level` is none, pass it through uncompressed.
-pub data Choice<Level: Owned> { kind: Text, size: Size, level: Level?, reason: Reason }
+pub data Choice<Level: Owned> {
+  kind: Text,
+  size: Size,
+  level: Level?,
+  reason: Reason,
+  // A chooser numbers its choices from 1, so that it can tell which of two reports is the older.
+  // One that you build without a number counts as the latest so far.
+  number: Count = Int.max_value(),
+}
 
 pub type Count = schedule.Count
 
@@ -61,6 +69,7 @@ pub type Chooser<Level: Owned + Copy + Equal> {
   levels: List<Level>,
   options: Options,
   profiles: Map<Text, Profile>,
+  blocks_chosen: Size,
   backlog: Backlog,
   link: Meter,
   // Every block that was reported, of any kind and at any level.
@@ -73,6 +82,10 @@ pub type Chooser<Level: Owned + Copy + Equal> {
   }
   claim every _, learned in @profiles { learned.level_count() == @levels.size }
   claim every _, learned in @profiles { learned.options == @options }
+  // No report can keep the next trial from replacing what's known.
+  claim every _, learned in @profiles {
+    every level in learned.levels { level.findings.newest <= @blocks_chosen }
+  }
   claim every pub method { @levels == old @levels and @options == old @options }
   claim every pub method except [record_block] { @totals == old @totals }
   claim every pub method except [record_block] { identical(@processor, old @processor) }
@@ -84,6 +97,7 @@ pub type Chooser<Level: Owned + Copy + Equal> {
     }
   }
   claim every pub method except [record_send] { identical(@link, old @link) }
+  claim every pub method except [choose] { @blocks_chosen == old @blocks_chosen }
   claim every pub method except [choose] { identical(@backlog, old @backlog) }
   claim every pub method except [choose] {
     every kind: Text { @has_same_schedules(old self, kind) }
@@ -110,6 +124,7 @@ pub fn Chooser.new(take levels: List<Level>, options: Options = Options {}) -> C
     levels,
     options,
     profiles: Map(),
+    blocks_chosen: 0,
     backlog: Backlog(),
     link: Meter(),
     processor: Meter(),
@@ -120,6 +135,7 @@ pub fn Chooser.new(take levels: List<Level>, options: Options = Options {}) -> C
 // Chooses the level for the next block, which is then taken to have joined the processor's queue.
 pub fn Chooser.choose(edit self, kind: Str, size: Size, queues: Queues) -> Choice<Level> {
   claim result.kind == kind and result.size == size
+  claim @blocks_chosen == old @blocks_chosen + 1 and result.number == @blocks_chosen
   claim if result.reason is not :trial {
     every other: Level? { (old self).prefers(result.level, other, kind, size, queues) }
   }
@@ -168,7 +184,9 @@ pub fn Chooser.choose(edit self, kind: Str, size: Size, queues: Queues) -> Choic
 
   work = learned.work(decision.effort, size) else Work.measured_by(@processor, size)
   @backlog.push(size, work, queues.processor)
-  Choice { kind, size, level: @level_at(decision.effort), reason: decision.reason }
+  @blocks_chosen += 1
+  level = @level_at(decision.effort)
+  Choice { kind, size, level, reason: decision.reason, number: @blocks_chosen }
 }
 
 // Call this once for each block, even one that was passed through. `took` is the time spent
@@ -192,11 +210,14 @@ pub fn Chooser.record_block(edit self, choice: Choice<Level>, output: Size, took
     @processor.has_added(old @processor, choice.size, output, took)
   }
 
-  // The report adds to what's known of its kind and level, or replaces that if it's of a trial.
+  // The report adds to what's known of its kind and level. A trial's replaces that, unless a later
+  // block is part of it.
   claim if succeeds and choice.level is some(level) {
-    before = if choice.reason is :trial { Findings() } else { (old self).found(choice.kind, level) }
+    known = (old self).found(choice.kind, level)
+    number = min(choice.number, @blocks_chosen)
+    before = if choice.reason is :trial and number >= known.newest { Findings() } else { known }
     @found(choice.kind, level)
-      .has_added(before, choice.size, output, took, @options.min_savings_percent)
+      .has_added(before, number, choice.size, output, took, @options.min_savings_percent)
   }
 
   // It says nothing about any other kind or level.
@@ -215,8 +236,10 @@ pub fn Chooser.record_block(edit self, choice: Choice<Level>, output: Size, took
   @totals = Totals { input_bytes, output_bytes }
   @processor.add(choice.size, output, took)
   if effort > 0 {
+    // A choice that was made by hand, or by another chooser, mustn't outrank those still to come.
+    number = min(choice.number, @blocks_chosen)
     edit learned = @profiles.get_or_insert_by(choice.kind, () => Profile(@levels.size, @options))
-    learned.learn(Decision { effort, reason: choice.reason }, choice.size, output, took)
+    learned.learn(Decision { effort, reason: choice.reason }, number, choice.size, output, took)
   }
 }
 
@@ -294,6 +317,8 @@ internal spec fn Chooser.schedule(self, kind: Str, level: Level) -> Schedule {
   at = @levels.find(level) else return Schedule()
   learned.levels[at].schedule
 }
+
+internal spec fn Chooser.choices_made(self) -> Int { @blocks_chosen }
 
 internal spec fn Chooser.link_meter(self) -> Meter { @link }
 

@@ -1,6 +1,6 @@
 import random
 import shrinkorsend { Choice, Chooser, Options, Queues }
-import ./helpers { block, idle }
+import ./helpers { block, compress_text, idle, run_block, trained }
 
 test "a tiny trial that's reported after a large one doesn't make the kind incompressible" {
   var chooser = Chooser<Text>.new(["fast"])
@@ -41,4 +41,14 @@ test "in whatever order reports come, only a trial on a later block can erase on
       expect chooser.predict("text", block, idle, level) is some(next) and next.compress_time > 0s
     }
   }
+}
+
+test "a choice from elsewhere counts as the latest so far, and the next trial replaces it" {
+  var chooser = trained(1s, Options { retest_interval: 1 })
+  by_hand = Choice<Text> { kind: "text", size: block, level: "fast", reason: :trial }
+  chooser.record_block(each(by_hand, Choice { ..by_hand, number: 5000 }), block / 2, 30ms)
+  expect chooser.predict("text", block, idle, "fast")?.compress_time == 30ms
+
+  for _ in 0..5 { _ = run_block(edit chooser, "text", compress_text) }
+  expect chooser.predict("text", block, idle, "fast")?.compress_time == 10ms
 }

@@ -44,7 +44,12 @@ fn Model.estimate(self, samples: [Sample]) -> Estimate? {
 
 fn Model.known(self, kind: Str, level: Int) -> Estimate? {
   own = @reports.filter(report => report.choice.kind == kind and report.choice.level == level)
-  since = own.find_last_where(report => report.choice.reason is :trial) else 0
+  var since = 0
+  for at, report in own {
+    is_overtaken = own[..at].any(other => other.choice.number > report.choice.number)
+    if report.choice.reason is :trial and not is_overtaken { since = at }
+  }
+
   @estimate(own[since..].map(report => report.sample))
 }
 
@@ -142,12 +147,13 @@ fn Model.is_due(self, kind: Str, size: Size, at: Size) -> Bool {
 }
 
 pub fn Model.choice(self, kind: Str, size: Size, waits: Waits) -> Choice<Int> {
+  number = @choices.size + 1
   for at, level in @levels {
-    if @is_due(kind, size, at) { return Choice { kind, size, level, reason: :trial } }
+    if @is_due(kind, size, at) { return Choice { kind, size, level, reason: :trial, number } }
   }
 
   if @is_incompressible(kind) {
-    return Choice { kind, size, level: none, reason: :incompressible }
+    return Choice { kind, size, level: none, reason: :incompressible, number }
   }
 
   var ranked = List<(Duration, Size)>()
@@ -158,5 +164,5 @@ pub fn Model.choice(self, kind: Str, size: Size, waits: Waits) -> Choice<Int> {
   }
 
   ranked.sort()
-  Choice { kind, size, level: @efforts()[ranked[0].1], reason: :earliest }
+  Choice { kind, size, level: @efforts()[ranked[0].1], reason: :earliest, number }
 }
