@@ -56,6 +56,7 @@ pub fn predict(work: Work, waits: Waits, link: Meter) -> Prediction {
 // Like all arithmetic on Durations, this stops at the longest one, which is some 36,000 years.
 pub fn elapsed(micros: F64) -> Elapsed {
   claim if 0.0 <= micros <= 1e13 { (F64(result.micros()) - micros).abs() <= 0.51 }
+  claim if micros > 1e13 { result.micros() >= 10_000_000_000_000 }
 
   micros.round().to_int_clamped(0, 1 << 60) * 1us
 }
@@ -71,6 +72,12 @@ pub fn Backlog.new() -> Backlog { Backlog {} }
 // Adds a block behind the `queued` bytes that are still waiting, and forgets those that are done.
 pub fn Backlog.push(edit self, size: Size, work: Work, queued: Size) {
   claim @has_pushed(old self, size, work, queued)
+
+  // Even the oldest block that's kept is partly queued, so memory doesn't grow with the run.
+  claim {
+    kept = @blocks.items()[..@blocks.size - min(size, 1)]
+    kept.is_empty() or bytes_in(kept[1..]) < queued
+  }
 
   (first, ahead) = @find_start(queued)
   done = if ahead > 0 { first - 1 } else { first }

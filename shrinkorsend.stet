@@ -141,6 +141,9 @@ pub fn Chooser.choose(edit self, kind: Str, size: Size, queues: Queues) -> Choic
   }
 
   claim if (old self).is_incompressible(kind) { result.level is none or result.reason is :trial }
+  claim if result.reason is not :trial {
+    (result.reason is :incompressible) == (old self).is_incompressible(kind)
+  }
 
   // No trial comes before its interval, and one that's overdue only gives way to less effort.
   claim if result.reason is :trial {
@@ -287,8 +290,21 @@ pub fn Chooser.is_incompressible(self, kind: Str) -> Bool {
 }
 
 // Says which side recent blocks needed for longer, or `:balanced` if neither needed over a quarter
-// more than the other. Returns none until both a block and a send have been reported.
-pub fn Chooser.bottleneck(self) -> Bottleneck? { pipeline.bottleneck(@processor, @link) }
+// more than the other. Returns none until both a block and a send have been reported with some
+// bytes in them.
+pub fn Chooser.bottleneck(self) -> Bottleneck? {
+  spec compressing = @processor.micros / @processor.input
+  spec sending = @processor.output / @processor.input * (@link.micros / @link.input)
+
+  claim (result is not none) == (@processor.is_measured() and @link.is_measured())
+  claim if result is some(:processor) { compressing > sending * 1.25 }
+  claim if result is some(:link) { sending > compressing * 1.25 }
+  claim if result is some(:balanced) {
+    not (compressing > sending * 1.25 or sending > compressing * 1.25)
+  }
+
+  pipeline.bottleneck(@processor, @link)
+}
 
 fn Chooser.effort_of(self, level: Level?) -> Size? {
   claim if result is some(effort) { effort <= @levels.size }

@@ -14,6 +14,14 @@ test "the slower the link, the harder a block is compressed" {
   expect level_for(1s, idle) == "best"
 }
 
+test "a level that would take years is never taken for a quick one" {
+  took = each(365 * 24h, 10_000 * 365 * 24h)
+  var chooser = Chooser<Text>.new(["fast"])
+  chooser.record_send(block, 1s)
+  _ = run_block(edit chooser, "text", _ => (block / 2, took))
+  expect chooser.choose("text", each(block, 10 * block), idle).level is none
+}
+
 test "ties go to less effort" {
   expect level_for(20ms, idle) is none  // 20 == 10 + 10
   expect level_for(20_004us, idle) == "fast"
