@@ -21,7 +21,7 @@
 ## Other rules
 - Until the link has been measured, it's taken to be instant, so only trials are compressed.
 - A level that hasn't been measured on a kind has no prediction, and is only chosen for a trial. A trial that's never reported is repeated on the usual schedule.
-- A `Choice` that's built without a `number`, or has one that the chooser hasn't reached, counts as the latest so far.
+- A `Choice` that's built without a `number`, or has one that the chooser hasn't reached, counts as the latest so far. Numbers stop at 2^63 - 1.
 - A level that makes a kind larger is predicted to leave it the same size.
 - An empty block is passed through, and is never a trial.
 - If several levels are due for a trial, the one with the least effort goes first.

@@ -1,6 +1,7 @@
 // What the reports say about one level on one kind of content.
 
 import ./meter { Meter, fade }
+import ./schedule { Count }
 
 pub type Percent = Int where 0 <= it <= 100
 
@@ -10,7 +11,7 @@ pub type Findings {
   // meter's sums would let rounding decide about a level that saves just the least that counts.
   pub readonly margin: F64 = 0.0,
   // The highest number of any block in these sums.
-  pub readonly newest: Size = 0,
+  pub readonly newest: Count = 0,
 }
 
 pub fn Findings.new() -> Findings { Findings {} }
@@ -18,7 +19,7 @@ pub fn Findings.new() -> Findings { Findings {} }
 // `least` is the least saving that counts.
 pub fn Findings.add(
   edit self,
-  number: Size,
+  number: Count,
   input: Size,
   output: Size,
   took: Duration,

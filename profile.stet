@@ -153,7 +153,7 @@ pub fn Profile.note_decision(edit self, decision: Decision, size: Size) {
 pub fn Profile.learn(
   edit self,
   decision: Decision,
-  number: Size,
+  number: Count,
   input: Size,
   output: Size,
   took: Duration,

@@ -69,7 +69,7 @@ pub type Chooser<Level: Owned + Copy + Equal> {
   levels: List<Level>,
   options: Options,
   profiles: Map<Text, Profile>,
-  blocks_chosen: Size,
+  blocks_chosen: Count,
   backlog: Backlog,
   link: Meter,
   // Every block that was reported, of any kind and at any level.
@@ -135,7 +135,8 @@ pub fn Chooser.new(take levels: List<Level>, options: Options = Options {}) -> C
 // Chooses the level for the next block, which is then taken to have joined the processor's queue.
 pub fn Chooser.choose(edit self, kind: Str, size: Size, queues: Queues) -> Choice<Level> {
   claim result.kind == kind and result.size == size
-  claim @blocks_chosen == old @blocks_chosen + 1 and result.number == @blocks_chosen
+  claim result.number == @blocks_chosen
+  claim @blocks_chosen == min(old @blocks_chosen + 1, Int.max_value())
   claim if result.reason is not :trial {
     every other: Level? { (old self).prefers(result.level, other, kind, size, queues) }
   }
@@ -187,7 +188,7 @@ pub fn Chooser.choose(edit self, kind: Str, size: Size, queues: Queues) -> Choic
 
   work = learned.work(decision.effort, size) else Work.measured_by(@processor, size)
   @backlog.push(size, work, queues.processor)
-  @blocks_chosen += 1
+  @blocks_chosen = @blocks_chosen.saturating_add(1)
   level = @level_at(decision.effort)
   Choice { kind, size, level, reason: decision.reason, number: @blocks_chosen }
 }
