@@ -2,9 +2,12 @@
 
 ## Open questions
 - **What if a kind shrinks by a hair?** SPEC.md wants both the earliest predicted delivery and incompressible kinds passed through, but on a slow link even a saving of 0.1% arrives sooner. So that both rules hold, a saving under `min_savings_percent` (2 by default) is predicted as no saving. Set it to 0 to chase every byte.
-- **Is there one processor, and do blocks stay in order?** SPEC.md says "the processor" and "the link", so predictions assume one of each, and that a block which is passed through still waits its turn. With a pool of compressors, the processor's wait is overestimated.
+- **Is there one processor, and do blocks stay in order?** SPEC.md says "the processor" and "the link", so predictions assume one of each, and that a block which is passed through still waits its turn. With a pool of compressors, the processor's wait is overestimated: in a simulation with eight of them and a 1 GB/s link, a run took 47% longer than at the best fixed level. The alternative is an option for their number.
 - **Should the earliest delivery win even when it slows the whole run?** SPEC.md says so, and it does. But with a deep queue and very uneven blocks, those behind a large one spend processor time that later ones need. In a simulation with 32 blocks on their way, sizes from 12 kB to 12 MB and a 200 MB/s link, a run took 39% longer than at the best fixed level.
 - **Should a retest be allowed on a much larger block than the last?** It is, so that a trial on a tiny block is soon corrected, and the next retest then waits in proportion. But on a fast link, one slow trial on a large block can be most of a short run. With those sizes at 10 GB/s, 900 blocks took up to 17 times as long as at the best fixed level, and 200,000 took 8% longer.
+- **Should passing through be priced from its reports?** It's predicted to be free, which is what makes it the earliest choice for an incompressible kind. If it really takes 10 ms, and a level halves a block in 15 ms, a link that needs 20 ms a block gets 97% of them uncompressed, each in 30 ms and not 25. Pricing it would let SPEC.md's two rules disagree.
+- **Should one freak timing be believed?** It is, and it also puts off the retest that would correct it. With 64 kB blocks that take 160 µs and a 100 MB/s link, one pause of a second sent the next 6,272 blocks uncompressed, at half the speed. The alternative is to confirm a sudden slowdown with an early retest, which costs a slow block when it's real.
+- **How many blocks can be waiting for the processor?** Each is priced exactly, so `choose` takes time in proportion to them, and with thousands of small blocks it can cost more than compressing one. The alternative is to merge them and predict less exactly.
 
 ## Rules that must always hold
 1. Outside trials, no other level is predicted to deliver my block sooner than the chosen one.
@@ -26,7 +29,8 @@
 - An empty block is passed through, and is never a trial.
 - If several levels are due for a trial, the one with the least effort goes first.
 - Passing through is predicted to take no processor time, whatever is reported for it.
+- A block that's partly compressed is taken to have handed none of its output to the link yet.
 - If `Queues.processor` has more bytes than the earlier choices account for, the extra ones are priced like recent blocks.
-- A send of 0 bytes is a stall, and makes the link look slower.
+- A send of 0 bytes is a stall, and makes the link look slower. Stalls alone don't measure the link, so they only count once it has sent something.
 - A block counts toward the totals when it's reported, and counts again if it's reported twice. A report that would take a total past 2^63 - 1 bytes is refused.
 - The bottleneck goes by measured times and not by queue lengths, so one is named even when the source is too slow to keep either side busy.

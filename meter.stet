@@ -1,7 +1,7 @@
 // Learns how fast a compressor or a link works, and how much it shrinks what it's given.
 
 // Running sums in which old samples fade. Speeds and ratios are quotients of these sums, so a large
-// block counts for more than a small one, and a block that's too quick for the clock does no harm.
+// block counts for more than a small one, and blocks that are too quick for the clock average out.
 pub type Meter {
   pub readonly input: F64 = 0.0,
   pub readonly output: F64 = 0.0,
