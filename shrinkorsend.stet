@@ -408,6 +408,8 @@ proof fn choice_is_preferred<Level: Owned + Copy + Equal>(
   if decision.reason is :trial { return }
   spec waits = chooser.waits(queues)
   spec level = chooser.level_at(decision.effort)
+
+  // A level's prediction is its effort's, both for the chosen one and for each rival.
   prove chooser.predict(kind, size, queues, level)
     == learned.predict(decision.effort, size, waits, chooser.link)
   prove every other: Level? { chooser.prefers(level, other, kind, size, queues) } by {
