@@ -1,0 +1,31 @@
+import ./one_level { send_blocks, slowly, trial_numbers }
+
+test "a level that's a hundred times too slow isn't retested on the one huge block" {
+  choices = send_blocks(
+    1000,
+    number => if number == 500 { 100_000_000 } else { 10_000 },
+    choice => choice.size * 995 / 10_000 * 1us,
+    link_megabytes_per_second: 1000,
+  )
+  expect trial_numbers(choices) == [1]
+  expect choices[1..].all(choice => choice.level is none)
+}
+
+// The trials among 500 blocks, of which all but the first have one size.
+fn trials_with_sizes(first: Size, rest: Size) -> List<Int> {
+  trial_numbers(send_blocks(500, number => if number == 1 { first } else { rest }, slowly))
+}
+
+test "when blocks grow over fourfold, the wait goes by a quarter of their size" {
+  expect trials_with_sizes(10_000, each(40_000, 10_000_000)) == [1, 82, 403]
+}
+
+test "a large block lengthens the wait that it falls in, and not the next" {
+  choices = send_blocks(8300, number => if number == 2 { 1_000_000 } else { 10_000 }, slowly)
+  expect trial_numbers(choices) == [1, 7903, 8224]
+}
+
+test "after a trial on fewer than 4,096 bytes, the wait goes by its size alone" {
+  expect trials_with_sizes(4096, 10_000_000) == [1, 82, 403]
+  expect trials_with_sizes(4095, 10_000_000) == [1, 2, 323]
+}
