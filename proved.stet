@@ -26,6 +26,7 @@ pub fn trials_keep_pace(
   spec gap = options.retest_interval * levels.size
 
   claim if succeeds { tally(result, kind, level).is_within_share(gap) }
+  claim if succeeds { not tally(result, kind, level).is_outsized(gap) }
   claim if succeeds { not tally(result, kind, level).is_neglected(gap) }
 
   var chooser = Chooser<Int>.new(levels, options), choices = List<Choice<Int>>()
@@ -58,6 +59,9 @@ spec data Tally {
   // The bytes of the level's latest trial, and of all those before it.
   last_trial: Int = 0,
   earlier_trials: Int = 0,
+  // The bytes of the trial before the latest, and the kind's from then to the end of the latest.
+  previous_trial: Int = 0,
+  last_interval: Int = 0,
   // The bytes since its latest trial that went to this level, and those that didn't.
   used: Int = 0,
   skipped: Int = 0,
@@ -81,11 +85,19 @@ spec fn Tally.after(self, choice: Choice<Int>, level: Int) -> Tally {
     all_bytes: next.all_bytes,
     last_trial: size,
     earlier_trials: @earlier_trials + @last_trial,
+    previous_trial: @last_trial,
+    last_interval: @used + @skipped + size,
   }
 }
 
 // Apart from its latest, a level's trials have had at most one in `gap` of the kind's bytes.
 spec fn Tally.is_within_share(self, gap: Int) -> Bool { gap * @earlier_trials <= @all_bytes }
+
+// The latest trial followed one that wasn't tiny, and got over 4 in `gap` of the bytes since then.
+// Every trial is the latest of some run, so ruling this out covers them all.
+spec fn Tally.is_outsized(self, gap: Int) -> Bool {
+  @previous_trial >= 4096 and gap * @last_trial > 4 * @last_interval
+}
 
 // A block could have been its trial, and left it over 1000 intervals behind, allowing for its use.
 // The counts stop at the largest Int, so nothing is claimed of a kind that has had more bytes.
@@ -100,6 +112,8 @@ spec fn Tally.agrees_with(self, schedule: Schedule, gap: Int) -> Bool {
   schedule.trial_size == @last_trial
     and schedule.bytes_since <= min(@all_bytes - gap * @earlier_trials, @all_bytes)
     and (schedule.bytes_since >= @skipped - gap * @used or @all_bytes > Int.max_value())
+    and schedule.bytes_since <= @used + @skipped
+    and not @is_outsized(gap)
     and not @is_neglected(gap)
 }
 
