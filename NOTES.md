@@ -4,7 +4,6 @@
 - **What if a kind shrinks by a hair?** SPEC.md wants both the earliest predicted delivery and incompressible kinds passed through, but on a slow link even a saving of 0.1% arrives sooner. So that both rules hold, a saving under `min_savings_percent` (2 by default) is predicted as no saving. Set it to 0 to chase every byte.
 - **Is there one processor, and do blocks stay in order?** SPEC.md says "the processor" and "the link", so predictions assume one of each, and that a block which is passed through still waits its turn. With a pool of compressors, the processor's wait is overestimated: in a simulation with eight of them and a 1 GB/s link, a run took 47% longer than at the best fixed level. The alternative is an option for their number.
 - **Should the earliest delivery win even when it slows the whole run?** SPEC.md says so, and it does. But with a deep queue and very uneven blocks, those behind a large one spend processor time that later ones need. In a simulation with 32 blocks on their way, sizes from 12 kB to 12 MB and a 200 MB/s link, a run took 39% longer than at the best fixed level.
-- **Should a retest be allowed on a much larger block than the last?** It is, so that a trial on a tiny block is soon corrected, and the next retest then waits in proportion. But on a fast link, one slow trial on a large block can be most of a short run. With those sizes at 10 GB/s, 900 blocks took up to 17 times as long as at the best fixed level, and 200,000 took 8% longer.
 - **Should passing through be priced from its reports?** It's predicted to be free, which is what makes it the earliest choice for an incompressible kind. If it really takes 10 ms, and a level halves a block in 15 ms, a link that needs 20 ms a block gets 97% of them uncompressed, each in 30 ms and not 25. Pricing it would let SPEC.md's two rules disagree.
 - **Should one freak timing be believed?** It is, and it also puts off the retest that would correct it. With 64 kB blocks that take 160 µs and a 100 MB/s link, one pause of a second sent the next 6,272 blocks uncompressed, at half the speed. The alternative is to confirm a sudden slowdown with an early retest, which costs a slow block when it's real.
 - **How many blocks can be waiting for the processor?** Each is priced exactly, so `choose` takes time in proportion to them, and with thousands of small blocks it can cost more than compressing one. The alternative is to merge them and predict less exactly.
@@ -13,13 +12,14 @@
 1. Outside trials, no other level is predicted to deliver my block sooner than the chosen one.
 2. If two levels would deliver it at the same time, I get the one with less effort. Passing through is the least.
 3. A kind that was found incompressible is passed through, apart from scheduled retests.
-4. Trials neither stop for good nor crowd out my real work.
+4. Trials don't crowd out my real work, and neither a large block nor any report stops them for good.
 5. The bytes reported as saved are exactly my input bytes minus my output bytes, even if that's negative.
 6. A report that's refused changes nothing.
 7. A kind isn't called incompressible while all of some level's blocks save `min_savings_percent`, even if they save exactly that. It is once every level is measured and none of their blocks do.
 8. A report about one kind or level doesn't change what's known of another.
 9. Every block that I report counts toward the bottleneck, even one that was passed through.
 10. In whatever order I report blocks, an earlier one's report never erases a later one's.
+11. After a trial of 4,096 bytes or more, a level's retest gets at most 4 ÷ gap of the kind's bytes since that trial, its own included. The gap is `retest_interval` × the number of levels.
 
 ## Other rules
 - Until the link has been measured, it's taken to be instant, so only trials are compressed.
@@ -27,6 +27,8 @@
 - A `Choice` that's built without a `number`, or has one that the chooser hasn't reached, counts as the latest so far. Numbers stop at 2^63 - 1.
 - A level that makes a kind larger is predicted to leave it the same size.
 - An empty block is passed through, and is never a trial.
+- A level's largest block since its last trial can be one that went to any level, itself included. Only its next trial forgets it.
+- A wait of 2^63 - 1 bytes or more never ends, since the count stops there.
 - If several levels are due for a trial, the one with the least effort goes first.
 - Passing through is predicted to take no processor time, whatever is reported for it.
 - A block that's partly compressed is taken to have handed none of its output to the link yet.

@@ -65,6 +65,8 @@ spec data Tally {
   // The bytes since its latest trial that went to this level, and those that didn't.
   used: Int = 0,
   skipped: Int = 0,
+  // The size of the largest block since its latest trial.
+  largest: Int = 0,
   // The latest block wasn't empty, and yet no level was tried on it.
   missed_a_chance: Bool = false,
 }
@@ -78,7 +80,13 @@ spec fn tally(choices: [Choice<Int>], kind: Str, level: Int) -> Tally {
 spec fn Tally.after(self, choice: Choice<Int>, level: Int) -> Tally {
   size = choice.size
   is_trial = choice.reason is :trial
-  next = Tally { ..self, all_bytes: @all_bytes + size, missed_a_chance: size > 0 and not is_trial }
+  next = Tally {
+    ..self,
+    all_bytes: @all_bytes + size,
+    largest: max(@largest, size),
+    missed_a_chance: size > 0 and not is_trial,
+  }
+
   if choice.level != level { return Tally { ..next, skipped: @skipped + size } }
   if not is_trial { return Tally { ..next, used: @used + size } }
   Tally {
@@ -104,12 +112,14 @@ spec fn Tally.is_outsized(self, gap: Int) -> Bool {
 spec fn Tally.is_neglected(self, gap: Int) -> Bool {
   @missed_a_chance
     and @skipped - gap * @used > 1000 * gap * @last_trial
+    and (@last_trial < 4096 or 4 * (@skipped - gap * @used) > 1000 * gap * @largest)
     and @all_bytes <= Int.max_value()
 }
 
 // The chooser's own count is neither too high for the trials that it made, nor too low.
 spec fn Tally.agrees_with(self, schedule: Schedule, gap: Int) -> Bool {
   schedule.trial_size == @last_trial
+    and schedule.largest_since == @largest
     and schedule.bytes_since <= min(@all_bytes - gap * @earlier_trials, @all_bytes)
     and (schedule.bytes_since >= @skipped - gap * @used or @all_bytes > Int.max_value())
     and schedule.bytes_since <= @used + @skipped

@@ -3,43 +3,61 @@
 
 pub type Count = Int where it >= 0
 
+// A smaller trial shows too little to rely on, so large blocks don't put off its retest.
+const least_reliable_trial = 4096
+
+// A wait goes by no less than the largest block's size divided by this.
+const size_spread = 4
+
 pub type Schedule {
   // The size of the last trial's block, or 0 before the first.
   pub readonly trial_size: Size = 0,
   // The bytes that have gone to other levels since then, less what `note_use` took off.
   pub readonly bytes_since: Count = 0,
+  // The size of the largest block since then, whichever level it went to.
+  pub readonly largest_since: Size = 0,
 }
 
 pub fn Schedule.new() -> Schedule { Schedule {} }
 
-// `gap` is how many bytes must pass between two trials, for each byte of the earlier one. The block
-// that goes past that mark is the trial. Counts stop at 2^63 bytes, which is as good as never.
+// `gap` is how many bytes must pass between two trials, for each byte of the earlier one, or of a
+// quarter of the largest block since, if that's more. The block that goes past that mark is the
+// trial. Counts stop at 2^63 bytes, which is as good as never.
 pub fn Schedule.is_due(self, size: Size, gap: Count) -> Bool {
-  size > 0 and @bytes_since.saturating_add(size) > gap.saturating_mul(@trial_size)
+  count = @bytes_since.saturating_add(size)
+  if size == 0 or count <= gap.saturating_mul(@trial_size) { return false }
+  @trial_size < least_reliable_trial
+    or i128(count) * size_spread > i128(gap) * max(@largest_since, size)
 }
 
 pub fn Schedule.note_trial(edit self, size: Size) {
   @trial_size = size
   @bytes_since = 0
+  @largest_since = 0
 }
 
 // A level that's chosen on its merits is measured anyway, so each use puts its trial off.
 pub fn Schedule.note_use(edit self, size: Size, gap: Count) {
   @bytes_since = max(@bytes_since - gap.saturating_mul(size), 0)
+  @largest_since = max(@largest_since, size)
 }
 
 pub fn Schedule.note_skip(edit self, size: Size) {
   @bytes_since = @bytes_since.saturating_add(size)
+  @largest_since = max(@largest_since, size)
 }
 
 // Claims about retests are written in terms of these definitions, which are never compiled.
 
 pub spec fn Schedule.allows_trial(self, size: Int, gap: Int) -> Bool {
-  size > 0 and @bytes_since + size > gap * @trial_size
+  count = min(@bytes_since + size, Int.max_value())
+  size > 0
+    and count > gap * @trial_size
+    and if @trial_size >= 4096 { 4 * count > gap * @largest_since and 4 * count > gap * size }
 }
 
 pub spec fn Schedule.is_overdue(self, size: Int, gap: Int) -> Bool {
-  size > 0 and min(@bytes_since + size, Int.max_value()) > 1000 * gap * @trial_size
+  @allows_trial(size, 1000 * gap)
 }
 
 // Whether this is `before` with one more block counted. `is_ours` says that it went to this level.
@@ -51,7 +69,12 @@ pub spec fn Schedule.has_counted(
   is_trial: Bool,
   gap: Int,
 ) -> Bool {
-  if is_ours and is_trial { return @trial_size == size and @bytes_since == 0 }
+  if is_ours and is_trial {
+    return @trial_size == size and @bytes_since == 0 and @largest_since == 0
+  }
+
   count = if is_ours { before.bytes_since - gap * size } else { before.bytes_since + size }
-  @trial_size == before.trial_size and @bytes_since == min(max(count, 0), Int.max_value())
+  @trial_size == before.trial_size
+    and @bytes_since == min(max(count, 0), Int.max_value())
+    and @largest_since == max(before.largest_since, size)
 }

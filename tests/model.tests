@@ -130,20 +130,24 @@ fn Model.slowdown(self, kind: Str, at: Size) -> Int {
 
 fn Model.is_due(self, kind: Str, size: Size, at: Size) -> Bool {
   gap = @options.retest_interval * @levels.size
-  var trial_size = 0, gone_by = 0
+  var trial_size = 0, gone_by = 0, largest = 0
   for choice in @choices {
     if choice.kind != kind { continue }
+    largest = max(largest, choice.size)
     if choice.level != @levels[at] {
       gone_by += choice.size
     } else if choice.reason is :trial {
       trial_size = choice.size
       gone_by = 0
+      largest = 0
     } else {
       gone_by = max(gone_by - gap * choice.size, 0)
     }
   }
 
-  size > 0 and gone_by + size > gap * @slowdown(kind, at) * trial_size
+  wait = gap * @slowdown(kind, at)
+  for_largest = if trial_size < 4096 { 0 } else { wait * max(largest, size) / 4 }
+  size > 0 and gone_by + size > max(wait * trial_size, for_largest)
 }
 
 pub fn Model.choice(self, kind: Str, size: Size, waits: Waits) -> Choice<Int> {
