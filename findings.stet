@@ -5,6 +5,13 @@ import ./schedule { Count }
 
 pub type Percent = Int where 0 <= it <= 100
 
+// A report is sudden if it took more than ten times as long for each byte as was known. The extra
+// part in a trillion keeps rounding in the sums from deciding about one that took just ten times.
+const sudden_slowdown = 10.0 * (1.0 + 1e-12)
+
+// A sudden report may have been a freak. This has its block's number, and the speed from before it.
+pub data Doubt { number: Count, micros_per_byte: F64 }
+
 pub type Findings {
   pub readonly meter: Meter = Meter(),
   // The sum of the reports' margins, which fades along with the meter. Working it out from the
@@ -12,6 +19,8 @@ pub type Findings {
   pub readonly margin: F64 = 0.0,
   // The highest number of any block in these sums.
   pub readonly newest: Count = 0,
+  // The first sudden report that no retest has settled.
+  pub doubt: Doubt? = none,
 }
 
 pub fn Findings.new() -> Findings { Findings {} }
@@ -41,6 +50,12 @@ fn margin_of(input: Size, output: Size, least: Percent) -> Int {
 
   if input == 0 and output == 0 { return 0 }
   100 * input - max(least * input, 1) - 100 * output
+}
+
+pub fn Findings.is_sudden(self, input: Size, took: Duration) -> Bool {
+  input > 0
+    and @meter.is_measured()
+    and F64(took.micros()) > sudden_slowdown * F64(input) * @meter.micros_per_byte()
 }
 
 pub fn Findings.saves_enough(self) -> Bool {

@@ -1,7 +1,7 @@
 // What has been learned about one kind of content, and the choice that follows from it.
 // An effort of 0 passes a block through, and the user's levels count up from 1.
 
-import ./findings { Findings, Percent }
+import ./findings { Doubt, Findings, Percent }
 import ./meter { Meter }
 import ./pipeline { Prediction, Waits, Work }
 import ./schedule { Count, Schedule }
@@ -113,6 +113,8 @@ fn Profile.due_trial(self, size: Size, link: Meter) -> Size? {
 // How many times longer a block takes at this effort than at the cheapest. Trials are that much
 // rarer, or a level that's hundreds of times too slow would take most of a fast link's time.
 fn Profile.slowdown(self, effort: Size, link: Meter) -> Int {
+  require 1 <= effort <= @levels.size
+
   claim 1 <= result <= max_slowdown
 
   if not link.is_measured() { return 1 }
@@ -129,7 +131,13 @@ fn Profile.slowdown(self, effort: Size, link: Meter) -> Int {
     if other < effort { output = min(output, work.output) }
   }
 
-  cost = own.compress_micros + output * per_byte
+  // A sudden report mustn't put off the retest that would show whether it was a freak.
+  var micros = own.compress_micros
+  if @levels[effort - 1].findings.doubt is some(doubt) {
+    micros = min(micros, doubt.micros_per_byte)
+  }
+
+  cost = micros + output * per_byte
   if cost <= cheapest { 1 } else { (cost / cheapest).round().to_int_clamped(1, max_slowdown) }
 }
 
@@ -153,19 +161,31 @@ pub fn Profile.note_decision(edit self, decision: Decision, size: Size) {
 pub fn Profile.learn(
   edit self,
   decision: Decision,
-  number: Count,
+  given_number: Count,
+  blocks_chosen: Count,
   input: Size,
   output: Size,
   took: Duration,
 ) {
   require 1 <= decision.effort <= @levels.size, took >= 0s
 
+  // A choice that was made by hand, or by another chooser, mustn't outrank those still to come.
+  number = min(given_number, blocks_chosen)
   edit level = @levels[decision.effort - 1]
+
+  var doubt = level.findings.doubt
+  if doubt is some(sudden) {
+    // An earlier trial that's reported late isn't the next retest, and nor is the sudden block.
+    if decision.reason is :trial and given_number > sudden.number { doubt = none }
+  } else if level.findings.is_sudden(input, took) {
+    doubt = Doubt { number, micros_per_byte: level.findings.meter.micros_per_byte() }
+  }
 
   // Whatever was known before a trial is old, and would hide a change for many more trials. But
   // if a later block was reported first, it's the trial that's old.
   if decision.reason is :trial and number >= level.findings.newest { level.findings = Findings() }
   level.findings.add(number, input, output, took, @options.min_savings_percent)
+  level.findings.doubt = doubt
 }
 
 // The claims above are written in terms of these definitions, which are never compiled.

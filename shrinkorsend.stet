@@ -240,10 +240,9 @@ pub fn Chooser.record_block(edit self, choice: Choice<Level>, output: Size, took
   @totals = Totals { input_bytes, output_bytes }
   @processor.add(choice.size, output, took)
   if effort > 0 {
-    // A choice that was made by hand, or by another chooser, mustn't outrank those still to come.
-    number = min(choice.number, @blocks_chosen)
+    decision = Decision { effort, reason: choice.reason }
     edit learned = @profiles.get_or_insert_by(choice.kind, () => Profile(@levels.size, @options))
-    learned.learn(Decision { effort, reason: choice.reason }, number, choice.size, output, took)
+    learned.learn(decision, choice.number, @blocks_chosen, choice.size, output, took)
   }
 }
 

@@ -56,7 +56,7 @@ fn Pair.compress(edit self) {
   if @queue.size > 0 { @queue[0].left -= bytes }
 }
 
-// Reports come in any order, and one in ten is lost.
+// Reports come in any order, one in ten is lost, and one in eight is slowed by a pause.
 fn Pair.report(edit self) {
   if @unreported.is_empty() { return }
   choice = @unreported.remove(@rng.below(@unreported.size))
@@ -72,7 +72,8 @@ fn Pair.report(edit self) {
   }
 
   output = choice.size * percent_left / 100
-  micros = choice.size * (1 + @rng.below(1 + 30 * effort * effort)) / 1000
+  var micros = choice.size * (1 + @rng.below(1 + 30 * effort * effort)) / 1000
+  if @rng.below(8) == 0 { micros *= 2 << @rng.below(10) }
   @chooser.record_block(choice, output, micros * 1us)
   @model.reports.push(Report { choice, sample: Sample { input: choice.size, output, micros } })
 }

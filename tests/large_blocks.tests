@@ -1,6 +1,6 @@
-import shrinkorsend { Chooser, Queues }
+import shrinkorsend { Queues }
 import ./helpers { idle }
-import ./one_level { send_blocks, slowly, trial_numbers }
+import ./one_level { after_one_trial, blocks_before_retest, send_blocks, slowly, trial_numbers }
 
 test "a level that's a hundred times too slow isn't retested on the one huge block" {
   choices = send_blocks(
@@ -30,22 +30,6 @@ test "a large block lengthens the wait that it falls in, and not the next" {
 test "after a trial on fewer than 4,096 bytes, the wait goes by its size alone" {
   expect trials_with_sizes(4096, 10_000_000) == [1, 82, 403]
   expect trials_with_sizes(4095, 10_000_000) == [1, 2, 323]
-}
-
-// Makes the first trial on 10,000 bytes, and finds that the level takes ten times as long.
-fn after_one_trial() -> Chooser<Text> {
-  var chooser = Chooser<Text>.new(["half"])
-  chooser.record_block(chooser.choose("text", 10_000, idle), 5000, 950us)
-  chooser.record_send(5000, 50us)
-  chooser
-}
-
-fn blocks_before_retest(edit chooser: Chooser<Text>, size: Size) -> Int? {
-  for count in 0..10_000 {
-    if chooser.choose("text", size, idle).reason is :trial { return count }
-  }
-
-  none
 }
 
 test "the quarter is neither rounded nor cut short, up to the largest size" {

@@ -42,8 +42,13 @@ fn Model.estimate(self, samples: [Sample]) -> Estimate? {
   }
 }
 
-fn Model.known(self, kind: Str, level: Int) -> Estimate? {
-  own = @reports.filter(report => report.choice.kind == kind and report.choice.level == level)
+fn Model.reports_of(self, kind: Str, level: Int) -> List<Report> {
+  @reports.filter(report => report.choice.kind == kind and report.choice.level == level)
+}
+
+fn Model.known(self, kind: Str, level: Int) -> Estimate? { @known_from(@reports_of(kind, level)) }
+
+fn Model.known_from(self, own: [Report]) -> Estimate? {
   var since = 0
   for at, report in own {
     is_overtaken = own[..at].any(other => other.choice.number > report.choice.number)
@@ -51,6 +56,24 @@ fn Model.known(self, kind: Str, level: Int) -> Estimate? {
   }
 
   @estimate(own[since..].map(report => report.sample))
+}
+
+// The time for a byte that was known before the first sudden report that no retest has settled.
+fn Model.micros_before_sudden(self, kind: Str, level: Int) -> F64? {
+  own = @reports_of(kind, level)
+  var settled = 0
+  for at, report in own {
+    if at < settled or report.sample.input == 0 { continue }
+    before = @known_from(own[..at])?.per_byte.micros else continue
+    if F64(report.sample.micros) / F64(report.sample.input) <= 10.00000000001 * before { continue }
+    retest = own[at..].find_where(next => {
+      next.choice.reason is :trial and next.choice.number > report.choice.number
+    })
+
+    settled = at + 1 + (retest else return before)
+  }
+
+  none
 }
 
 fn Model.recent(self) -> Price? { @estimate(@reports.map(report => report.sample))?.per_byte }
@@ -120,8 +143,13 @@ pub fn Model.efforts(self) -> List<Int?> {
 // well as the levels before it do.
 fn Model.slowdown(self, kind: Str, at: Size) -> Int {
   link = @link_micros() else return 1
-  prices = @efforts().map(level => @price(kind, 1, level))
-  own = prices[at + 1] else return 1
+  var prices = @efforts().map(level => @price(kind, 1, level))
+  var own = prices[at + 1] else return 1
+  if @micros_before_sudden(kind, @levels[at]) is some(before) and before < own.micros {
+    own.micros = before
+    prices[at + 1] = own
+  }
+
   output = prices[1..at + 2].filter_map(price => price?.output).min() else panic("its own is one")
   times = prices.filter_map(price => price.map(known => known.micros + known.output * link))
   quickest = times.min() else panic("passing through has a price")

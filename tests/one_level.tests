@@ -32,3 +32,19 @@ pub fn slowly(choice: Choice<Text>) -> Duration { choice.size * 95 / 1000 * 1us 
 pub fn trial_numbers(choices: [Choice<Text>]) -> List<Int> {
   choices.filter(choice => choice.reason is :trial).map(choice => choice.number)
 }
+
+// Makes the first trial on 10,000 bytes, and finds that the level takes ten times as long.
+pub fn after_one_trial() -> Chooser<Text> {
+  var chooser = Chooser<Text>.new(["half"])
+  chooser.record_block(chooser.choose("text", 10_000, idle), 5000, 950us)
+  chooser.record_send(5000, 50us)
+  chooser
+}
+
+pub fn blocks_before_retest(edit chooser: Chooser<Text>, size: Size) -> Int? {
+  for count in 0..10_000 {
+    if chooser.choose("text", size, idle).reason is :trial { return count }
+  }
+
+  none
+}

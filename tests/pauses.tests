@@ -1,7 +1,7 @@
 import random
-import shrinkorsend { Choice, Chooser, Options }
+import shrinkorsend { Choice, Chooser, Options, Queues }
 import ./helpers { idle }
-import ./one_level { send_blocks, slowly, trial_numbers }
+import ./one_level { after_one_trial, blocks_before_retest, send_blocks, slowly, trial_numbers }
 
 // Blocks of 64 kB take 160 µs to compress, apart from those that take a second.
 fn send_with_pauses(count: Size, is_paused: fn(Int) -> Bool) -> List<Choice<Text>> {
@@ -39,6 +39,70 @@ test "a retest's report is sudden if it took more than ten times as long, and no
 
 test "a pause in a level's first trial is believed" {
   expect trial_numbers(send_with_pauses(40_000, number => number == 1)) == [1, 32_002]
+}
+
+// A long queue for the link makes the level worth using.
+fn use_level(edit chooser: Chooser<Text>) -> Choice<Text> {
+  choice = chooser.choose("text", 10_000, Queues { link: 1 << 40 })
+  expect choice.level == "half" and choice.reason == :earliest
+  choice
+}
+
+fn next_retest(edit chooser: Chooser<Text>) -> Choice<Text> {
+  loop {
+    choice = chooser.choose("text", 10_000, idle)
+    if choice.reason is :trial { return choice }
+  }
+}
+
+test "the speed from before the first sudden report is used until a retest is reported" {
+  var chooser = after_one_trial()
+  for took in [1s, 100s] { chooser.record_block(use_level(edit chooser), 5000, took) }
+  for _ in 0..3 { expect blocks_before_retest(edit chooser, 10_000) == 320 }
+}
+
+test "the present speed is used if it has become the quicker" {
+  var chooser = after_one_trial()
+  chooser.record_block(use_level(edit chooser), 5000, 1s)
+  for _ in 0..200 { chooser.record_block(use_level(edit chooser), 5000, 150us) }
+  expect blocks_before_retest(edit chooser, 10_000) == 64
+}
+
+test "the retest that settles the matter is never sudden itself" {
+  var chooser = after_one_trial()
+  for took in [10ms, 24h] { chooser.record_block(next_retest(edit chooser), 5000, took) }
+  expect next_retest(edit chooser).number == 643 + 32_001
+}
+
+test "neither an earlier trial's late report nor a repeat of the sudden one settles the matter" {
+  var chooser = after_one_trial()
+  earlier = next_retest(edit chooser)
+  sudden = next_retest(edit chooser)
+  chooser.record_block(sudden, 5000, 1s)
+  (choice, took) = each((earlier, 950us), (sudden, 1s))
+  chooser.record_block(choice, 5000, took)
+  expect blocks_before_retest(edit chooser, 10_000) == 320
+}
+
+test "a retest that's built by hand counts as the latest, and so settles the matter" {
+  var chooser = after_one_trial()
+  by_hand = Choice<Text> { kind: "text", size: 10_000, level: "half", reason: :trial }
+  for _ in 0..2 { chooser.record_block(by_hand, 5000, 19_950us) }
+  expect blocks_before_retest(edit chooser, 10_000) == 32 * 200
+}
+
+test "an empty block's report isn't sudden" {
+  var chooser = after_one_trial()
+  chooser.record_block(Choice { kind: "text", size: 0, level: "half", reason: :earliest }, 0, 19ms)
+  expect blocks_before_retest(edit chooser, 10_000) == 32 * 200
+}
+
+test "rounding doesn't make just ten times as long sudden, however many reports came before" {
+  var chooser = after_one_trial()
+  for _ in 0..each(1..100) { chooser.record_block(use_level(edit chooser), 5000, 950us) }
+  took = each(9500us, 9501us)
+  chooser.record_block(use_level(edit chooser), 5000, took)
+  expect (blocks_before_retest(edit chooser, 10_000) == 320) == (took > 9500us)
 }
 
 // Every level halves a block. The best one is worth using if the link is slow, and none is if it's
