@@ -41,7 +41,7 @@ test "it's within 6% too with small blocks, large ones, or sizes that vary fourf
   expect run(setup, :adaptive, count).time_after_warm_up() * 100 <= best_fixed_time(setup) * 106
 }
 
-// NOTES.md says why neither a short run's trials nor a deep queue keep to this bound.
+// README.md's limits say why a deep queue doesn't keep to this bound.
 test "with no queue and sizes that vary a thousandfold, it's within 6% apart from its trials" {
   setup = Setup {
     link_megabytes_per_second: each(1, 5, 20, 50, 200, 500, 1000, 10_000),
