@@ -1,7 +1,7 @@
 # Notes
 
 ## Open questions
-None.
+- **Should a report be sudden if its level was known as instant?** It is, since any time is over ten times none. But with a clock that's too coarse for the blocks, the one report that shows a level's cost is then doubted, and its early retest is likely to read as instant again. With 12 kB blocks timed in milliseconds, no queue and a 10 GB/s link, a simulated run took 22 times as long as at the best fixed level, and no longer than that level without the rule for pauses. The alternative is that such a report is never sudden.
 
 ## Rules that must always hold
 1. Outside trials, no other level is predicted to deliver my block sooner than the chosen one.

@@ -42,17 +42,14 @@ test "it's within 6% too with small blocks, large ones, or sizes that vary fourf
 }
 
 // README.md's limits say why a deep queue doesn't keep to this bound.
-test "with no queue and sizes that vary a thousandfold, it's within 6% apart from its trials" {
+test "with no queue and sizes that vary a thousandfold, it's within 6%, trials included" {
   setup = Setup {
     link_megabytes_per_second: each(1, 5, 20, 50, 200, 500, 1000, 10_000),
     window: 1,
     sizes: far_sizes,
   }
 
-  mixed = run(setup, :adaptive, count)
-  trials = mixed.trips[warm_up..].filter(trip => trip.choice.reason is :trial)
-  spent = trials.sum(trip => trip.compress_time.micros()) * 1us
-  expect (mixed.time_after_warm_up() - spent) * 100 <= best_fixed_time(setup) * 106
+  expect run(setup, :adaptive, count).time_after_warm_up() * 100 <= best_fixed_time(setup) * 106
 }
 
 test "between two levels, mixing them keeps both sides busy and beats either" {
