@@ -1,36 +1,43 @@
 # Notes
 
 ## Open questions
-- **Should a report be sudden if its level was known as instant?** It is, since any time is over ten times none. But with a clock that's too coarse for the blocks, the one report that shows a level's cost is then doubted, and its early retest is likely to read as instant again. With 12 kB blocks timed in milliseconds, no queue and a 10 GB/s link, a simulated run took 22 times as long as at the best fixed level, and no longer than that level without the rule for pauses. The alternative is that such a report is never sudden.
+None.
 
 ## Rules that must always hold
-1. Outside trials, no other level is predicted to deliver my block sooner than the chosen one.
+1. With any number of workers, outside trials, no other level is predicted to deliver my block sooner than the chosen one.
 2. If two levels would deliver it at the same time, I get the one with less effort. Passing through is the least.
 3. A kind that was found incompressible is passed through, apart from scheduled retests.
 4. Trials don't crowd out my real work, and neither a large block nor any report stops them for good.
 5. The bytes reported as saved are exactly my input bytes minus my output bytes, even if that's negative.
-6. A report that's refused changes nothing.
+6. A report that's refused changes nothing, and finishes no block.
 7. A kind isn't called incompressible while all of some level's blocks save `min_savings_percent`, even if they save exactly that. It is once every level is measured and none of their blocks do.
 8. A report about one kind or level doesn't change what's known of another.
 9. Every block that I report counts toward the bottleneck, even one that was passed through.
 10. In whatever order I report blocks, an earlier one's report never erases a later one's.
 11. After a trial of 4,096 bytes or more, a level's retest gets at most 4 ÷ gap of the kind's bytes since that trial, its own included. The gap is `retest_interval` × the number of levels.
 12. A sudden report never brings a retest sooner than a gap × the last trial's size.
+13. Raising the number of workers, with nothing else changed, never makes a wait or a predicted delivery longer.
+14. Changing the number of workers keeps all that was learned, the totals and the retests' counts. Changing it back changes no answer.
+15. An accepted report finishes the queued block that has its choice's number, and no other. That block needs no more processor time, and its output is the size last reported.
+16. When a retest is due doesn't depend on the number of workers.
+17. A report is never sudden if its level was known to take no time at all.
 
 ## Other rules
 - Until the link has been measured, it's taken to be instant, so only trials are compressed.
 - A level that hasn't been measured on a kind has no prediction, and is only chosen for a trial. A trial that's never reported is repeated on the usual schedule.
-- A `Choice` that's built without a `number`, or has one that the chooser hasn't reached, counts as the latest so far. Numbers stop at 2^63 - 1.
+- A `Choice` that's built without a `number`, or has one that the chooser hasn't reached, counts as the latest so far, but finishes no block. Numbers stop at 2^63 - 1, which also stands for no number, so no report finishes a block that has it.
+- Only its number says which block a report finishes. Its kind, size and level needn't match.
 - A saving under `min_savings_percent` is predicted as none, so that passing an incompressible kind through is also its earliest delivery.
 - A level that makes a kind larger is predicted to leave it the same size.
-- An empty block is passed through, and is never a trial.
+- An empty block is passed through, and is never a trial. It's never queued either, since a length in bytes can't cover it, so any output that's reported for it adds to no wait.
 - A level's largest block since its last trial can be one that went to any level, itself included. Only its next trial forgets it.
 - A wait of 2^63 - 1 bytes or more never ends, since the count stops there.
 - The retest that settles a sudden report is one that was chosen after that block. An earlier trial's late report doesn't, and nor does a repeat of the sudden one.
 - That retest settles the matter even if a later block at its level was reported first. It then replaces nothing, so the sudden report stays in the level's speed.
 - A report within a part in a trillion of ten times as long isn't sudden, since speeds are rounded.
+- A level is only known to take no time at all if every report in its sums took none. One tick of the clock counts until a trial replaces it, however far it has faded.
 - If several levels are due for a trial, the one with the least effort goes first.
-- A block that's partly compressed is taken to have handed none of its output to the link yet.
+- A block that `Queues.processor` only partly covers, even a finished one, is taken to have handed none of its output to the link yet.
 - If `Queues.processor` has more bytes than the earlier choices account for, the extra ones are priced like recent blocks.
 - A send of 0 bytes is a stall, and makes the link look slower. Stalls alone don't measure the link, so they only count once it has sent something.
 - A block counts toward the totals when it's reported, and counts again if it's reported twice. A report that would take a total past 2^63 - 1 bytes is refused.
