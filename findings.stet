@@ -52,9 +52,14 @@ fn margin_of(input: Size, output: Size, least: Percent) -> Int {
   100 * input - max(least * input, 1) - 100 * output
 }
 
+// A level that's known to take no time has only been too quick for the clock, so the report that
+// first shows its cost is believed.
 pub fn Findings.is_sudden(self, input: Size, took: Duration) -> Bool {
+  claim if @meter.micros == 0.0 { not result }
+
   input > 0
     and @meter.is_measured()
+    and @meter.micros > 0.0
     and F64(took.micros()) > sudden_slowdown * F64(input) * @meter.micros_per_byte()
 }
 

@@ -65,6 +65,7 @@ fn Model.micros_before_sudden(self, kind: Str, level: Int) -> F64? {
   for at, report in own {
     if at < settled or report.sample.input == 0 { continue }
     before = @known_from(own[..at])?.per_byte.micros else continue
+    if before == 0.0 { continue }
     if F64(report.sample.micros) / F64(report.sample.input) <= 10.00000000001 * before { continue }
     retest = own[at..].find_where(next => {
       next.choice.reason is :trial and next.choice.number > report.choice.number

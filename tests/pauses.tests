@@ -41,6 +41,19 @@ test "a pause in a level's first trial is believed" {
   expect trial_numbers(send_with_pauses(40_000, number => number == 1)) == [1, 32_002]
 }
 
+test "a report isn't sudden if its level was known to take no time at all" {
+  choices =
+    send_blocks(200, _ => 10_000, choice => if choice.number == 1 { 0s } else { slowly(choice) })
+  expect choices[1].level == "half" and choices[1].reason == :earliest
+  expect trial_numbers(choices) == [1, 195]
+}
+
+test "a report can be sudden if its level was known to take even a microsecond" {
+  choices =
+    send_blocks(40, _ => 10_000, choice => if choice.number == 1 { 1us } else { slowly(choice) })
+  expect trial_numbers(choices) == [1, 35]
+}
+
 // A long queue for the link makes the level worth using.
 fn use_level(edit chooser: Chooser<Text>) -> Choice<Text> {
   choice = chooser.choose("text", 10_000, Queues { link: 1 << 40 })
