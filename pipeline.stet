@@ -2,11 +2,12 @@
 // Blocks go through the processor and then the link, one at a time and in order.
 
 import ./meter { Meter }
+import ./schedule { Count }
 
 // How many bytes are ahead of the next block.
 pub data Queues {
-  // Input bytes that have had their choice but haven't left the compressor. That includes blocks
-  // that will be passed through and are waiting their turn.
+  // Input bytes that have had their choice but haven't been handed to the link. That includes
+  // blocks that are finished, or will be passed through, and are waiting their turn.
   processor: Size = 0,
   // Bytes that have been handed to the link, and that it hasn't sent yet.
   link: Size = 0,
@@ -61,17 +62,28 @@ pub fn elapsed(micros: F64) -> Elapsed {
   micros.round().to_int_clamped(0, 1 << 60) * 1us
 }
 
-type Queued { size: Int, work: Work } where size > 0
+// A choice that's built without a number has this one. It's also where a chooser's numbers stop.
+pub const no_number = Int.max_value()
+
+type Queued { number: Count, size: Int, work: Work } where size > 0
 
 // The latest blocks that were chosen for, oldest first. A queue length alone can't say how long the
 // processor will take, since levels differ so much in speed, but it says which of these are left.
 pub type Backlog { blocks: Deque<Queued> = Deque() }
+  claim every at, block in @blocks.items() {
+    every earlier in 0..at {
+      @blocks[earlier].number < block.number or block.number == no_number
+    }
+  }
 
 pub fn Backlog.new() -> Backlog { Backlog {} }
 
 // Adds a block behind the `queued` bytes that are still waiting, and forgets those that are done.
-pub fn Backlog.push(edit self, size: Size, work: Work, queued: Size) {
-  claim @has_pushed(old self, size, work, queued)
+pub fn Backlog.push(edit self, number: Count, size: Size, work: Work, queued: Size) {
+  proved require number == no_number or @is_numbered_up_to(number - 1)
+
+  claim @has_pushed(old self, number, size, work, queued)
+  claim @is_numbered_up_to(number)
 
   // Even the oldest block that's kept is partly queued, so memory doesn't grow with the run.
   claim {
@@ -88,7 +100,37 @@ pub fn Backlog.push(edit self, size: Size, work: Work, queued: Size) {
     @blocks.pop_front()
   }
 
-  if size > 0 { @blocks.push_back(Queued { size, work }) }
+  if size > 0 { @blocks.push_back(Queued { number, size, work }) }
+}
+
+// If a block has this number, it now needs only the link, for `output` bytes.
+pub fn Backlog.finish(edit self, number: Count, output: Size) {
+  claim @has_finished(old self, number, output)
+
+  at = @find(number) else return
+  @blocks[at].work = Work.passed_through(output)
+}
+
+fn Backlog.find(self, number: Count) -> Size? {
+  claim if result is some(at) { at < @blocks.size }
+  claim every at, block in @blocks.items() {
+    (result == at) == (block.number == number and number != no_number)
+  }
+
+  if number == no_number { return none }
+  var low = 0, high = @blocks.size
+  while low < high {
+    invariant 0 <= low <= high <= @blocks.size
+    invariant every at, block in @blocks.items() {
+      if block.number == number { low <= at < high }
+    }
+
+    middle = (low + high) / 2
+    if @blocks[middle].number == number { return middle }
+    if @blocks[middle].number < number { low = middle + 1 } else { high = middle }
+  }
+
+  none
 }
 
 // Counts back `queued` bytes from the newest block. Returns the position of the oldest block that's
@@ -171,18 +213,23 @@ pub fn bottleneck(processor: Meter, link: Meter) -> Bottleneck? {
 
 spec fn bytes_in(blocks: [Queued]) -> Int { blocks.sum(block => block.size) }
 
+pub spec fn Backlog.is_numbered_up_to(self, number: Int) -> Bool {
+  every block in @blocks.items() { block.number <= number }
+}
+
 // Whether this is `before` with one more block, and without any loss of those that are still
 // queued.
 pub spec fn Backlog.has_pushed(
   self,
   before: Backlog,
+  number: Count,
   size: Size,
   work: Work,
   queued: Size,
 ) -> Bool {
   blocks = @blocks.items()
   if size > 0
-      and not (blocks.last() is some(last) and last.size == size and identical(last.work, work)) {
+      and not (blocks.last() is some(last) and identical(last, Queued { number, size, work })) {
     return false
   }
 
@@ -191,6 +238,15 @@ pub spec fn Backlog.has_pushed(
   dropped >= 0
     and identical(kept, before.blocks.items()[dropped..])
     and (dropped == 0 or bytes_in(kept) >= queued)
+}
+
+// Whether this is `before` with any block of that number finished, and the others left alone.
+pub spec fn Backlog.has_finished(self, before: Backlog, number: Count, output: Size) -> Bool {
+  finished = Work { compress_micros: 0.0, output: F64(output) }
+  @blocks.size == before.blocks.size and every at, block in before.blocks.items() {
+    is_reported = block.number == number and number != Int.max_value()
+    identical(@blocks[at], if is_reported { Queued { ..block, work: finished } } else { block })
+  }
 }
 
 pub spec fn Backlog.expected_waits(self, queues: Queues, link: Meter, usual: Meter) -> Waits {

@@ -12,7 +12,7 @@ fn work(compress_micros: Int, output: Int) -> Work {
 // Each block has 1000 bytes.
 fn backlog_of(blocks: [Work]) -> Backlog {
   var backlog = Backlog()
-  for at, block in blocks { backlog.push(1000, block, at * 1000) }
+  for at, block in blocks { backlog.push(at + 1, 1000, block, at * 1000) }
   backlog
 }
 
@@ -54,11 +54,23 @@ test "queued bytes that no choice accounts for are priced as usual ones" {
 
 test "blocks that have left the queue are forgotten" {
   var backlog = Backlog()
-  for _ in 0..1000 { backlog.push(1000, work(10, 10), 1500) }
-  for _ in 0..1000 { backlog.push(0, work(0, 0), 2500) }
+  for number in 0..1000 { backlog.push(number, 1000, work(10, 10), 1500) }
+  for number in 1000..2000 { backlog.push(number, 0, work(0, 0), 2500) }
   expect backlog.blocks.size == 3
-  backlog.push(1000, work(10, 10), 0)
+  backlog.push(2000, 1000, work(10, 10), 0)
   expect backlog.blocks.size == 1
+}
+
+test "once the numbers have stopped, a report without one still finishes nothing" {
+  var backlog = Backlog()
+  for at, number in [no_number - 1, no_number, no_number] {
+    backlog.push(number, 1000, work(5000, 100), at * 1000)
+  }
+
+  backlog.finish(no_number, 0)
+  expect backlog.waits_for(3000, 0) == (15ms, 15_100us)
+  backlog.finish(no_number - 1, 0)
+  expect backlog.waits_for(3000, 0) == (10ms, 10_100us)
 }
 
 type Few = Int where 0 <= it <= 20

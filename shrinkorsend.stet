@@ -32,9 +32,10 @@ pub data Choice<Level: Owned> {
   size: Size,
   level: Level?,
   reason: Reason,
-  // A chooser numbers its choices from 1, so that it can tell which of two reports is the older.
-  // One that you build without a number counts as the latest so far.
-  number: Count = Int.max_value(),
+  // A chooser numbers its choices from 1, so that it can tell which block a report finishes, and
+  // which of two is the older. One that you build without a number counts as the latest so far, and
+  // finishes no block.
+  number: Count = pipeline.no_number,
 }
 
 pub type Count = schedule.Count
@@ -86,6 +87,7 @@ pub type Chooser<Level: Owned + Copy + Equal> {
   claim every _, learned in @profiles {
     every level in learned.levels { level.findings.newest <= @blocks_chosen }
   }
+  claim @backlog.is_numbered_up_to(@blocks_chosen)
   claim every pub method { @levels == old @levels and @options == old @options }
   claim every pub method except [record_block] { @totals == old @totals }
   claim every pub method except [record_block] { identical(@processor, old @processor) }
@@ -98,7 +100,7 @@ pub type Chooser<Level: Owned + Copy + Equal> {
   }
   claim every pub method except [record_send] { identical(@link, old @link) }
   claim every pub method except [choose] { @blocks_chosen == old @blocks_chosen }
-  claim every pub method except [choose] { identical(@backlog, old @backlog) }
+  claim every pub method except [choose, record_block] { identical(@backlog, old @backlog) }
   claim every pub method except [choose] {
     every kind: Text { @has_same_schedules(old self, kind) }
   }
@@ -175,6 +177,7 @@ pub fn Chooser.choose(edit self, kind: Str, size: Size, queues: Queues) -> Choic
   // The block joins the queue at its chosen level's price, or else at that of recent blocks.
   claim @backlog.has_pushed(
     old @backlog,
+    result.number,
     size,
     @expected_work(kind, size, result.level) else Work.measured_by(@processor, size),
     queues.processor,
@@ -187,14 +190,15 @@ pub fn Chooser.choose(edit self, kind: Str, size: Size, queues: Queues) -> Choic
   learned.note_decision(decision, size)
 
   work = learned.work(decision.effort, size) else Work.measured_by(@processor, size)
-  @backlog.push(size, work, queues.processor)
   @blocks_chosen = @blocks_chosen.saturating_add(1)
+  @backlog.push(@blocks_chosen, size, work, queues.processor)
   level = @level_at(decision.effort)
   Choice { kind, size, level, reason: decision.reason, number: @blocks_chosen }
 }
 
 // Call this once for each block, even one that was passed through. `took` is the time spent
-// compressing it, and not the time that it waited in a queue.
+// compressing it, and not the time that it waited in a queue. If the block is still in the
+// processor's queue, it's then taken to be finished, and to be waiting its turn for the link.
 pub fn Chooser.record_block(edit self, choice: Choice<Level>, output: Size, took: Duration)
     fails Problem {
   spec input_total = old @totals.input_bytes + choice.size
@@ -208,6 +212,8 @@ pub fn Chooser.record_block(edit self, choice: Choice<Level>, output: Size, took
       and @totals.output_bytes == output_total
       and @totals.bytes_saved() == (old @totals).bytes_saved() + choice.size - output
   }
+
+  claim if succeeds { @backlog.has_finished(old @backlog, choice.number, output) }
 
   // Every block counts toward the bottleneck, even one that was passed through.
   claim if succeeds {
@@ -239,6 +245,7 @@ pub fn Chooser.record_block(edit self, choice: Choice<Level>, output: Size, took
 
   @totals = Totals { input_bytes, output_bytes }
   @processor.add(choice.size, output, took)
+  @backlog.finish(choice.number, output)
   if effort > 0 {
     decision = Decision { effort, reason: choice.reason }
     edit learned = @profiles.get_or_insert_by(choice.kind, () => Profile(@levels.size, @options))

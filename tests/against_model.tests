@@ -44,7 +44,7 @@ fn Pair.choose(edit self) {
   expect choice == @model.choice(kind, size, waits)
 
   price = @model.price(kind, size, choice.level) else @model.usual_price(size)
-  @queue.push(Waiting { size, left: size, price })
+  @queue.push(Waiting { choice, size, left: size, price })
   @model.choices.push(choice)
   @unreported.push(choice)
 }
@@ -56,11 +56,13 @@ fn Pair.compress(edit self) {
   if @queue.size > 0 { @queue[0].left -= bytes }
 }
 
-// Reports come in any order, one in ten is lost, and one in eight is slowed by a pause.
+// Reports come in any order. One in ten is lost, one in ten will be made again, and one in eight is
+// slowed by a pause.
 fn Pair.report(edit self) {
   if @unreported.is_empty() { return }
   choice = @unreported.remove(@rng.below(@unreported.size))
   if @rng.below(10) == 0 { return }
+  if @rng.below(10) == 0 { @unreported.push(choice) }
 
   effort = @model.efforts().find(choice.level) else panic("the level is one of ours")
   percent_left = if effort == 0 {
@@ -106,6 +108,7 @@ test "every answer is the plain model's, for blocks from a byte to many gigabyte
 
   // These bytes were queued before the chooser was made.
   pair.queue.push(Waiting {
+    choice: none,
     size: 20 * usual_size,
     left: usual_size * pair.rng.below(20),
     price: none,

@@ -35,8 +35,13 @@ test "time that would go to waiting for the link goes to compressing" {
   expect level_for(10ms, Queues { link: 10 * block }) == "best"
 }
 
-test "a queue for the processor uses that time up" {
-  expect level_for(10ms, Queues { processor: block, link: 10 * block }) == "fast"
+test "a queue for the processor uses that time up, unless its blocks are finished" {
+  var chooser = trained(10ms)
+  expect chooser.choose("text", block, Queues { link: block }).level == "fast"
+  queues = Queues { processor: block, link: 10 * block }
+  choice = chooser.choose("text", block, queues)
+  expect choice.level == "fast" and choice.reason == :earliest
+  expect level_for(10ms, queues) == "best"
 }
 
 test "a prediction adds up the waits, the compressing and the sending" {

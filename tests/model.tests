@@ -8,8 +8,8 @@ pub data Report { choice: Choice<Int>, sample: Sample }
 // The processor's time and the output, for a block or for a byte.
 pub data Price { micros: F64, output: F64 }
 
-// Bytes in the processor's queue. They have no price if no choice accounts for them.
-pub data Waiting { size: Size, left: Size, price: Price? }
+// Bytes in the processor's queue. They have no choice or price if no choice accounts for them.
+pub data Waiting { choice: Choice<Int>?, size: Size, left: Size, price: Price? }
 
 pub data Model {
   levels: List<Int>,
@@ -98,6 +98,12 @@ pub fn Model.price(self, kind: Str, size: Size, level: Int?) -> Price? {
 
 fn rounded(micros: F64) -> Duration { micros.round().to_int_clamped(0, 1 << 60) * 1us }
 
+// The output that was last reported for a queued block, if it's finished.
+fn Model.finished_output(self, waiting: Waiting) -> Size? {
+  number = try waiting.choice?.number
+  @reports.last_where(report => report.choice.number == number)?.sample.output
+}
+
 pub fn Model.waits(self, queue: [Waiting], unsent: Size) -> Waits {
   per_byte = @link_micros() else 0.0
   var processor = 0.0, link = F64(unsent) * per_byte
@@ -105,6 +111,10 @@ pub fn Model.waits(self, queue: [Waiting], unsent: Size) -> Waits {
     var price = waiting.price else @usual_price(waiting.left)
     if waiting.price is not none and waiting.left < waiting.size {
       price.micros = price.micros * F64(waiting.left) / F64(waiting.size)
+    }
+
+    if @finished_output(waiting) is some(output) {
+      price = Price { micros: 0.0, output: F64(output) }
     }
 
     processor += price.micros
