@@ -1,5 +1,5 @@
 // Predicts when the processor and the link will next be free, and when a block would be delivered.
-// Blocks go through the processor and then the link, one at a time and in order.
+// Blocks go through the processor, whose workers share them evenly, and then the link, in order.
 
 import ./meter { Meter }
 import ./schedule { Count }
@@ -13,9 +13,13 @@ pub data Queues {
   link: Size = 0,
 }
 
+// How many blocks the processor can compress at once.
+pub type Workers = Int where it >= 1
+
 pub type Elapsed = Duration where it >= 0s
 
-// How long from now until each side has finished with all that's ahead of the next block.
+// How long from now until a worker is free for the next block, and until the link has sent all
+// that's ahead of it.
 pub data Waits { processor: Elapsed, link: Elapsed }
 
 // What a block is expected to take from the processor, and to leave for the link.
@@ -65,7 +69,8 @@ pub fn elapsed(micros: F64) -> Elapsed {
 // A choice that's built without a number has this one. It's also where a chooser's numbers stop.
 pub const no_number = Int.max_value()
 
-type Queued { number: Count, size: Int, work: Work } where size > 0
+// A block needs a worker unless it's finished, or was chosen to be passed through.
+type Queued { number: Count, size: Int, work: Work, needs_worker: Bool } where size > 0
 
 // The latest blocks that were chosen for, oldest first. A queue length alone can't say how long the
 // processor will take, since levels differ so much in speed, but it says which of these are left.
@@ -79,10 +84,17 @@ pub type Backlog { blocks: Deque<Queued> = Deque() }
 pub fn Backlog.new() -> Backlog { Backlog {} }
 
 // Adds a block behind the `queued` bytes that are still waiting, and forgets those that are done.
-pub fn Backlog.push(edit self, number: Count, size: Size, work: Work, queued: Size) {
+pub fn Backlog.push(
+  edit self,
+  number: Count,
+  size: Size,
+  work: Work,
+  needs_worker: Bool,
+  queued: Size,
+) {
   proved require number == no_number or @is_numbered_up_to(number - 1)
 
-  claim @has_pushed(old self, number, size, work, queued)
+  claim @has_pushed(old self, number, size, work, needs_worker, queued)
   claim @is_numbered_up_to(number)
 
   // Even the oldest block that's kept is partly queued, so memory doesn't grow with the run.
@@ -100,7 +112,9 @@ pub fn Backlog.push(edit self, number: Count, size: Size, work: Work, queued: Si
     @blocks.pop_front()
   }
 
-  if size > 0 { @blocks.push_back(Queued { number, size, work }) }
+  if size > 0 {
+    @blocks.push_back(Queued { number, size, work, needs_worker })
+  }
 }
 
 // If a block has this number, it now needs only the link, for `output` bytes.
@@ -109,6 +123,7 @@ pub fn Backlog.finish(edit self, number: Count, output: Size) {
 
   at = @find(number) else return
   @blocks[at].work = Work.passed_through(output)
+  @blocks[at].needs_worker = false
 }
 
 fn Backlog.find(self, number: Count) -> Size? {
@@ -152,8 +167,8 @@ fn Backlog.find_start(self, queued: Size) -> (Size, Size) {
 }
 
 // `usual` prices any queued bytes that no choice accounts for.
-pub fn Backlog.waits(self, queues: Queues, link: Meter, usual: Meter) -> Waits {
-  claim result == @expected_waits(queues, link, usual)
+pub fn Backlog.waits(self, queues: Queues, link: Meter, usual: Meter, workers: Workers) -> Waits {
+  claim result == @expected_waits(queues, link, usual, workers)
 
   (first, ahead) = @find_start(queues.processor)
   head = if first > 0 {
@@ -164,20 +179,40 @@ pub fn Backlog.waits(self, queues: Queues, link: Meter, usual: Meter) -> Waits {
 
   // The sums are floats, so that rounding doesn't build up over a queue of small blocks.
   per_byte = link.micros_per_byte()
-  var processor_free = head.compress_micros
-  var link_free = max(processor_free, F64(queues.link) * per_byte) + head.output * per_byte
+  var compress_micros = head.compress_micros
+  var link_free =
+    max(compress_micros / F64(workers), F64(queues.link) * per_byte) + head.output * per_byte
+  var needing_worker = if ahead > 0 and first > 0 and @blocks[first - 1].needs_worker {
+    1
+  } else {
+    0
+  }
+
   spec blocks = @blocks.items()
   for at in first..@blocks.size {
     invariant identical(
-      Busy { processor: processor_free, link: link_free },
-      busy_with(blocks[..at], queues.processor - bytes_in(blocks[at..]), queues.link, link, usual),
+      Busy { processor: compress_micros, link: link_free },
+      busy_with(
+        blocks[..at],
+        queues.processor - bytes_in(blocks[at..]),
+        queues.link,
+        link,
+        usual,
+        workers,
+      ),
     )
+    invariant needing_worker
+      == count_needing_worker(blocks[..at], queues.processor - bytes_in(blocks[at..]))
 
-    work = @blocks[at].work
-    processor_free += work.compress_micros
-    link_free = max(processor_free, link_free) + work.output * per_byte
+    block = @blocks[at]
+    compress_micros += block.work.compress_micros
+    link_free = max(compress_micros / F64(workers), link_free) + block.work.output * per_byte
+    if block.needs_worker { needing_worker += 1 }
   }
 
+  // Bytes that no choice accounts for could be any number of blocks.
+  is_worker_free = needing_worker < workers and (first > 0 or ahead == 0)
+  processor_free = if is_worker_free { 0.0 } else { compress_micros / F64(workers) }
   Waits { processor: elapsed(processor_free), link: elapsed(link_free) }
 }
 
@@ -200,10 +235,11 @@ pub type Bottleneck = processor | link | balanced
 // One side is the bottleneck if it needs more than this many times as long as the other.
 const imbalance = 1.25
 
-// Compares the time that recent blocks took from the processor with what they need from the link.
-pub fn bottleneck(processor: Meter, link: Meter) -> Bottleneck? {
+// Compares each worker's share of the time that recent blocks took with what they need from the
+// link.
+pub fn bottleneck(processor: Meter, link: Meter, workers: Workers) -> Bottleneck? {
   if not processor.is_measured() or not link.is_measured() { return none }
-  compressing = processor.micros_per_byte()
+  compressing = processor.micros_per_byte() / F64(workers)
   sending = processor.ratio() * link.micros_per_byte()
   if compressing > sending * imbalance { return :processor }
   if sending > compressing * imbalance { :link } else { :balanced }
@@ -225,11 +261,13 @@ pub spec fn Backlog.has_pushed(
   number: Count,
   size: Size,
   work: Work,
+  needs_worker: Bool,
   queued: Size,
 ) -> Bool {
   blocks = @blocks.items()
   if size > 0
-      and not (blocks.last() is some(last) and identical(last, Queued { number, size, work })) {
+      and not (blocks.last() is some(last)
+        and identical(last, Queued { number, size, work, needs_worker })) {
     return false
   }
 
@@ -245,28 +283,70 @@ pub spec fn Backlog.has_finished(self, before: Backlog, number: Count, output: S
   finished = Work { compress_micros: 0.0, output: F64(output) }
   @blocks.size == before.blocks.size and every at, block in before.blocks.items() {
     is_reported = block.number == number and number != Int.max_value()
-    identical(@blocks[at], if is_reported { Queued { ..block, work: finished } } else { block })
+    identical(
+      @blocks[at],
+      if is_reported { Queued { ..block, work: finished, needs_worker: false } } else { block },
+    )
   }
 }
 
-pub spec fn Backlog.expected_waits(self, queues: Queues, link: Meter, usual: Meter) -> Waits {
-  busy = busy_with(@blocks.items(), queues.processor, queues.link, link, usual)
-  Waits { processor: elapsed(busy.processor), link: elapsed(busy.link) }
+pub spec fn Backlog.expected_waits(
+  self,
+  queues: Queues,
+  link: Meter,
+  usual: Meter,
+  workers: Workers,
+) -> Waits {
+  blocks = @blocks.items()
+  busy = busy_with(blocks, queues.processor, queues.link, link, usual, workers)
+  is_worker_free = queues.processor <= bytes_in(blocks)
+    and count_needing_worker(blocks, queues.processor) < workers
+  Waits {
+    processor: if is_worker_free { 0s } else { elapsed(busy.processor / F64(workers)) },
+    link: elapsed(busy.link),
+  }
 }
 
-// For how many microseconds each side has work.
+// How many of the blocks that have any of the last `queued` bytes need a worker.
+spec fn count_needing_worker(blocks: [Queued], queued: Int) -> Int {
+  last = blocks.last() else return 0
+  if queued <= 0 { return 0 }
+  earlier = count_needing_worker(blocks[..blocks.size - 1], queued - last.size)
+  if last.needs_worker { earlier + 1 } else { earlier }
+}
+
+// For how many microseconds each side has work. The processor's are those of all its workers.
 spec data Busy { processor: F64, link: F64 }
 
-spec fn after_block(compressed_at: F64, link_free: F64, work: Work, link: Meter) -> Busy {
-  sent_at = max(compressed_at, link_free) + work.output * link.micros_per_byte()
-  Busy { processor: compressed_at, link: sent_at }
+spec fn after_block(
+  compress_micros: F64,
+  link_free: F64,
+  work: Work,
+  link: Meter,
+  workers: Workers,
+) -> Busy {
+  sent_at = max(compress_micros / F64(workers), link_free) + work.output * link.micros_per_byte()
+  Busy { processor: compress_micros, link: sent_at }
 }
 
 // Sends the last `queued` bytes of `blocks` through both sides, behind the link's `unsent` bytes.
-spec fn busy_with(blocks: [Queued], queued: Size, unsent: Size, link: Meter, usual: Meter) -> Busy {
+spec fn busy_with(
+  blocks: [Queued],
+  queued: Size,
+  unsent: Size,
+  link: Meter,
+  usual: Meter,
+  workers: Workers,
+) -> Busy {
   if blocks.last() is some(last) and last.size <= queued {
-    earlier = busy_with(blocks[..blocks.size - 1], queued - last.size, unsent, link, usual)
-    return after_block(earlier.processor + last.work.compress_micros, earlier.link, last.work, link)
+    earlier = busy_with(blocks[..blocks.size - 1], queued - last.size, unsent, link, usual, workers)
+    return after_block(
+      earlier.processor + last.work.compress_micros,
+      earlier.link,
+      last.work,
+      link,
+      workers,
+    )
   }
 
   head = if blocks.last() is some(last) {
@@ -275,12 +355,12 @@ spec fn busy_with(blocks: [Queued], queued: Size, unsent: Size, link: Meter, usu
     Work.measured_by(usual, queued)
   }
 
-  after_block(head.compress_micros, F64(unsent) * link.micros_per_byte(), head, link)
+  after_block(head.compress_micros, F64(unsent) * link.micros_per_byte(), head, link, workers)
 }
 
 pub proof fn link_queue_alone(link: Meter, unsent: Size) {
   require 1e-20 <= link.micros_per_byte() <= 1e20, unsent > 0
-  claim Backlog().expected_waits(Queues { link: unsent }, link, Meter())
+  claim Backlog().expected_waits(Queues { link: unsent }, link, Meter(), 1)
     == Waits { processor: 0s, link: elapsed(F64(unsent) * link.micros_per_byte()) }
 
   spec per_byte = link.micros_per_byte()
@@ -289,5 +369,5 @@ pub proof fn link_queue_alone(link: Meter, unsent: Size) {
   prove identical(max(0.0, wait) + 0.0, wait)
 
   // With nothing to compress, the link only has its own queue to send.
-  prove identical(busy_with([], 0, unsent, link, Meter()), Busy { processor: 0.0, link: wait })
+  prove identical(busy_with([], 0, unsent, link, Meter(), 1), Busy { processor: 0.0, link: wait })
 }

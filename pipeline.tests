@@ -12,12 +12,12 @@ fn work(compress_micros: Int, output: Int) -> Work {
 // Each block has 1000 bytes.
 fn backlog_of(blocks: [Work]) -> Backlog {
   var backlog = Backlog()
-  for at, block in blocks { backlog.push(at + 1, 1000, block, at * 1000) }
+  for at, block in blocks { backlog.push(at + 1, 1000, block, true, at * 1000) }
   backlog
 }
 
 fn Backlog.waits_for(self, processor: Size, link: Size) -> (Duration, Duration) {
-  waits = @waits(Queues { processor, link }, slow_link(), Meter())
+  waits = @waits(Queues { processor, link }, slow_link(), Meter(), 1)
   (waits.processor, waits.link)
 }
 
@@ -48,23 +48,23 @@ test "a block that's partly compressed has less time to go, but all its output" 
 test "queued bytes that no choice accounts for are priced as usual ones" {
   var usual = Meter()
   usual.add(1000, 500, 2ms)
-  expect backlog_of([work(100, 100)]).waits(Queues { processor: 3000 }, slow_link(), usual)
+  expect backlog_of([work(100, 100)]).waits(Queues { processor: 3000 }, slow_link(), usual, 1)
     == Waits { processor: 4100us, link: 5100us }
 }
 
 test "blocks that have left the queue are forgotten" {
   var backlog = Backlog()
-  for number in 0..1000 { backlog.push(number, 1000, work(10, 10), 1500) }
-  for number in 1000..2000 { backlog.push(number, 0, work(0, 0), 2500) }
+  for number in 0..1000 { backlog.push(number, 1000, work(10, 10), true, 1500) }
+  for number in 1000..2000 { backlog.push(number, 0, work(0, 0), false, 2500) }
   expect backlog.blocks.size == 3
-  backlog.push(2000, 1000, work(10, 10), 0)
+  backlog.push(2000, 1000, work(10, 10), true, 0)
   expect backlog.blocks.size == 1
 }
 
 test "once the numbers have stopped, a report without one still finishes nothing" {
   var backlog = Backlog()
   for at, number in [no_number - 1, no_number, no_number] {
-    backlog.push(number, 1000, work(5000, 100), at * 1000)
+    backlog.push(number, 1000, work(5000, 100), true, at * 1000)
   }
 
   backlog.finish(no_number, 0)

@@ -17,6 +17,8 @@ pub type Interval = profile.Interval
 
 pub type Percent = findings.Percent
 
+pub type Workers = pipeline.Workers
+
 pub type Elapsed = pipeline.Elapsed
 
 pub type Queues = pipeline.Queues
@@ -64,11 +66,12 @@ Problem is Shown {
   }
 }
 
-// Serves one compressor that feeds one link. A Level is whatever names an effort to your
-// compressor, such as an Int, a Text or a variant of your own.
+// Serves one compressor, or a pool of them, that feeds one link. A Level is whatever names an
+// effort to your compressor, such as an Int, a Text or a variant of your own.
 pub type Chooser<Level: Owned + Copy + Equal> {
   levels: List<Level>,
   options: Options,
+  pub readonly workers: Workers,
   profiles: Map<Text, Profile>,
   blocks_chosen: Count,
   backlog: Backlog,
@@ -89,6 +92,7 @@ pub type Chooser<Level: Owned + Copy + Equal> {
   }
   claim @backlog.is_numbered_up_to(@blocks_chosen)
   claim every pub method { @levels == old @levels and @options == old @options }
+  claim every pub method except [set_workers] { @workers == old @workers }
   claim every pub method except [record_block] { @totals == old @totals }
   claim every pub method except [record_block] { identical(@processor, old @processor) }
   claim every pub method except [record_block] {
@@ -106,11 +110,16 @@ pub type Chooser<Level: Owned + Copy + Equal> {
   }
 
 // List the levels from the least effort to the most. Leave out passing through, which is built in.
-pub fn Chooser.new(take levels: List<Level>, options: Options = Options {}) -> Chooser<Level>
-    fails Problem {
+pub fn Chooser.new(
+  take levels: List<Level>,
+  options: Options = Options {},
+  workers: Workers = 1,
+) -> Chooser<Level> fails Problem {
   claim fails == (levels.is_empty() or any at, level in levels { levels[..at].has(level) })
   claim if succeeds {
-    result.was_made_with(levels, options) and result.profiles.is_empty()
+    result.was_made_with(levels, options)
+      and result.workers == workers
+      and result.profiles.is_empty()
   }
 
   claim if succeeds {
@@ -125,6 +134,7 @@ pub fn Chooser.new(take levels: List<Level>, options: Options = Options {}) -> C
   Chooser {
     levels,
     options,
+    workers,
     profiles: Map(),
     blocks_chosen: 0,
     backlog: Backlog(),
@@ -132,6 +142,13 @@ pub fn Chooser.new(take levels: List<Level>, options: Options = Options {}) -> C
     processor: Meter(),
     totals: Totals {},
   }
+}
+
+// Says how many blocks can be compressed at once from now on, including those already queued.
+pub fn Chooser.set_workers(edit self, workers: Workers) {
+  claim identical(self, Chooser { ..old self, workers })
+
+  @workers = workers
 }
 
 // Chooses the level for the next block, which is then taken to have joined the processor's queue.
@@ -180,6 +197,7 @@ pub fn Chooser.choose(edit self, kind: Str, size: Size, queues: Queues) -> Choic
     result.number,
     size,
     @expected_work(kind, size, result.level) else Work.measured_by(@processor, size),
+    result.level is not none,
     queues.processor,
   )
 
@@ -191,14 +209,14 @@ pub fn Chooser.choose(edit self, kind: Str, size: Size, queues: Queues) -> Choic
 
   work = learned.work(decision.effort, size) else Work.measured_by(@processor, size)
   @blocks_chosen = @blocks_chosen.saturating_add(1)
-  @backlog.push(@blocks_chosen, size, work, queues.processor)
+  @backlog.push(@blocks_chosen, size, work, decision.effort > 0, queues.processor)
   level = @level_at(decision.effort)
   Choice { kind, size, level, reason: decision.reason, number: @blocks_chosen }
 }
 
-// Call this once for each block, even one that was passed through. `took` is the time spent
-// compressing it, and not the time that it waited in a queue. If the block is still in the
-// processor's queue, it's then taken to be finished, and to be waiting its turn for the link.
+// Call this once for each block, even one that was passed through. `took` is the time that its
+// worker spent compressing it, and not the time that it waited in a queue. If the block is still in
+// the processor's queue, it's then taken to be finished, and to be waiting its turn for the link.
 pub fn Chooser.record_block(edit self, choice: Choice<Level>, output: Size, took: Duration)
     fails Problem {
   spec input_total = old @totals.input_bytes + choice.size
@@ -264,11 +282,11 @@ pub fn Chooser.record_send(edit self, bytes: Size, took: Duration) fails Problem
   @link.add(bytes, bytes, took)
 }
 
-// Predicts how long from now the processor and the link will next be free.
+// Predicts how long from now a worker and the link will next be free.
 pub fn Chooser.waits(self, queues: Queues) -> Waits {
-  claim result == @backlog.expected_waits(queues, @link, @processor)
+  claim result == @backlog.expected_waits(queues, @link, @processor, @workers)
 
-  @backlog.waits(queues, @link, @processor)
+  @backlog.waits(queues, @link, @processor, @workers)
 }
 
 // Predicts how the next block would fare at a level, or passed through if `level` is none. Returns
@@ -297,10 +315,10 @@ pub fn Chooser.is_incompressible(self, kind: Str) -> Bool {
 }
 
 // Says which side recent blocks needed for longer, or `:balanced` if neither needed over a quarter
-// more than the other. Returns none until both a block and a send have been reported with some
-// bytes in them.
+// more than the other. The processor's time is shared among the present number of workers. Returns
+// none until both a block and a send have been reported with some bytes in them.
 pub fn Chooser.bottleneck(self) -> Bottleneck? {
-  spec compressing = @processor.micros / @processor.input
+  spec compressing = @processor.micros / @processor.input / F64(@workers)
   spec sending = @processor.output / @processor.input * (@link.micros / @link.input)
 
   claim (result is not none) == (@processor.is_measured() and @link.is_measured())
@@ -310,7 +328,7 @@ pub fn Chooser.bottleneck(self) -> Bottleneck? {
     not (compressing > sending * 1.25 or sending > compressing * 1.25)
   }
 
-  pipeline.bottleneck(@processor, @link)
+  pipeline.bottleneck(@processor, @link, @workers)
 }
 
 fn Chooser.effort_of(self, level: Level?) -> Size? {

@@ -88,6 +88,12 @@ fn Pair.send(edit self, nanos_per_byte: Size) {
   @model.sends.push(Sample { input: bytes, output: bytes, micros })
 }
 
+fn Pair.change_workers(edit self) {
+  workers = [1, 2, 3, 4, 8, 16, Int.max_value()][@rng.below(7)]
+  @chooser.set_workers(workers)
+  @model.workers = workers
+}
+
 test "every answer is the plain model's, for blocks from a byte to many gigabytes" (seed: u32) {
   var rng = random.new(seed)
 
@@ -114,9 +120,11 @@ test "every answer is the plain model's, for blocks from a byte to many gigabyte
     price: none,
   })
 
+  is_pool = each(false, true)
   for _ in 0..3 {
     nanos_per_byte = [10, 200, 1000, 50_000][pair.rng.below(4)]
     for _ in 0..100 {
+      if is_pool and pair.rng.below(10) == 0 { pair.change_workers() }
       match pair.rng.below(10) {
         0..=2 => pair.choose()
         3..=6 => pair.report()

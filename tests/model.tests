@@ -14,6 +14,7 @@ pub data Waiting { choice: Choice<Int>?, size: Size, left: Size, price: Price? }
 pub data Model {
   levels: List<Int>,
   options: Options,
+  workers: Int = 1,
   choices: List<Choice<Int>> = [],
   reports: List<Report> = [],
   sends: List<Sample> = [],
@@ -104,9 +105,15 @@ fn Model.finished_output(self, waiting: Waiting) -> Size? {
   @reports.last_where(report => report.choice.number == number)?.sample.output
 }
 
+fn Model.has_free_worker(self, queue: [Waiting]) -> Bool {
+  if queue.any(waiting => waiting.choice is none and waiting.left > 0) { return false }
+  unfinished = queue.filter(waiting => @finished_output(waiting) is none)
+  unfinished.count(waiting => waiting.choice?.level is not none) < @workers
+}
+
 pub fn Model.waits(self, queue: [Waiting], unsent: Size) -> Waits {
   per_byte = @link_micros() else 0.0
-  var processor = 0.0, link = F64(unsent) * per_byte
+  var ahead = 0.0, link = F64(unsent) * per_byte
   for waiting in queue {
     var price = waiting.price else @usual_price(waiting.left)
     if waiting.price is not none and waiting.left < waiting.size {
@@ -117,11 +124,12 @@ pub fn Model.waits(self, queue: [Waiting], unsent: Size) -> Waits {
       price = Price { micros: 0.0, output: F64(output) }
     }
 
-    processor += price.micros
-    link = max(link, processor) + price.output * per_byte
+    ahead += price.micros
+    link = max(link, ahead / F64(@workers)) + price.output * per_byte
   }
 
-  Waits { processor: rounded(processor), link: rounded(link) }
+  processor = if @has_free_worker(queue) { 0s } else { rounded(ahead / F64(@workers)) }
+  Waits { processor, link: rounded(link) }
 }
 
 pub fn Model.predict(self, kind: Str, size: Size, waits: Waits, level: Int?) -> Prediction? {
@@ -139,8 +147,9 @@ pub fn Model.is_incompressible(self, kind: Str) -> Bool {
 pub fn Model.bottleneck(self) -> Bottleneck? {
   recent = try @recent()
   sending = recent.output * (try @link_micros())
-  if max(recent.micros, sending) <= min(recent.micros, sending) * 1.25 { return :balanced }
-  if sending > recent.micros { :link } else { :processor }
+  compressing = recent.micros / F64(@workers)
+  if max(compressing, sending) <= min(compressing, sending) * 1.25 { return :balanced }
+  if sending > compressing { :link } else { :processor }
 }
 
 // Passing through, and then each level.

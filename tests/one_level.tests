@@ -1,16 +1,19 @@
 // Runs of one kind, with the default options, empty queues and one level, which halves a block.
-import shrinkorsend { Choice, Chooser }
+import shrinkorsend { Choice, Chooser, Workers }
 import ./helpers { idle }
 
-// Reports and sends each block before the next is chosen. Blocks are numbered from 1.
+// Reports and sends each block before the next is chosen. Blocks are numbered from 1, and take
+// turns at the numbers of `workers`.
 pub fn send_blocks(
   count: Size,
   size_of: fn(Int) -> Size,
   compress_time: fn(Choice<Text>) -> Duration,
   link_megabytes_per_second: Int = 100,
+  workers: [Workers] = [1],
 ) -> List<Choice<Text>> {
   var chooser = Chooser<Text>.new(["half"]), choices = List<Choice<Text>>()
   for number in 1..=count {
+    chooser.set_workers(workers[number % workers.size])
     choice = chooser.choose("text", size_of(number), idle)
     (output, took) = if choice.level is none {
       (choice.size, 0s)
