@@ -132,17 +132,20 @@ fn Backlog.find(self, number: Count) -> Size? {
     (result == at) == (block.number == number and number != no_number)
   }
 
-  if number == no_number { return none }
-  var low = 0, high = @blocks.size
+  oldest = try @blocks.first()
+  if number < oldest.number or number == no_number { return none }
+
+  // Only empty blocks leave gaps in the numbers, so the first guess is usually right.
+  var low = 0, high = @blocks.size, guess = min(number - oldest.number, @blocks.size - 1)
   while low < high {
-    invariant 0 <= low <= high <= @blocks.size
+    invariant 0 <= low <= high <= @blocks.size and (low == high or low <= guess < high)
     invariant every at, block in @blocks.items() {
       if block.number == number { low <= at < high }
     }
 
-    middle = (low + high) / 2
-    if @blocks[middle].number == number { return middle }
-    if @blocks[middle].number < number { low = middle + 1 } else { high = middle }
+    if @blocks[guess].number == number { return guess }
+    if @blocks[guess].number < number { low = guess + 1 } else { high = guess }
+    guess = (low + high) / 2
   }
 
   none
@@ -182,11 +185,8 @@ pub fn Backlog.waits(self, queues: Queues, link: Meter, usual: Meter, workers: W
   var compress_micros = head.compress_micros
   var link_free =
     max(compress_micros / F64(workers), F64(queues.link) * per_byte) + head.output * per_byte
-  var needing_worker = if ahead > 0 and first > 0 and @blocks[first - 1].needs_worker {
-    1
-  } else {
-    0
-  }
+  var needing_worker = 0
+  if first > 0 and ahead > 0 and @blocks[first - 1].needs_worker { needing_worker = 1 }
 
   spec blocks = @blocks.items()
   for at in first..@blocks.size {
