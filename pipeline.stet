@@ -75,11 +75,7 @@ type Queued { number: Count, size: Int, work: Work, needs_worker: Bool } where s
 // The latest blocks that were chosen for, oldest first. A queue length alone can't say how long the
 // processor will take, since levels differ so much in speed, but it says which of these are left.
 pub type Backlog { blocks: Deque<Queued> = Deque() }
-  claim every at, block in @blocks.items() {
-    every earlier in 0..at {
-      @blocks[earlier].number < block.number or block.number == no_number
-    }
-  }
+  claim is_in_order(@blocks.items())
 
 pub fn Backlog.new() -> Backlog { Backlog {} }
 
@@ -111,6 +107,8 @@ pub fn Backlog.push(
 
     @blocks.pop_front()
   }
+
+  prove is_in_order(@blocks.items()) by { still_in_order((old @blocks).items(), max(done, 0)) }
 
   if size > 0 {
     @blocks.push_back(Queued { number, size, work, needs_worker })
@@ -249,6 +247,14 @@ pub fn bottleneck(processor: Meter, link: Meter, workers: Workers) -> Bottleneck
 
 spec fn bytes_in(blocks: [Queued]) -> Int { blocks.sum(block => block.size) }
 
+spec fn is_in_order(blocks: [Queued]) -> Bool {
+  every at, block in blocks {
+    every earlier in 0..at {
+      blocks[earlier].number < block.number or block.number == no_number
+    }
+  }
+}
+
 pub spec fn Backlog.is_numbered_up_to(self, number: Int) -> Bool {
   every block in @blocks.items() { block.number <= number }
 }
@@ -356,6 +362,11 @@ spec fn busy_with(
   }
 
   after_block(head.compress_micros, F64(unsent) * link.micros_per_byte(), head, link, workers)
+}
+
+proof fn still_in_order(blocks: [Queued], dropped: Size) {
+  require is_in_order(blocks), dropped <= blocks.size
+  claim is_in_order(blocks[dropped..])
 }
 
 pub proof fn link_queue_alone(link: Meter, unsent: Size) {
