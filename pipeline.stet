@@ -1,6 +1,8 @@
 // Predicts when the processor and the link will next be free, and when a block would be delivered.
 // Blocks go through the processor, whose workers share them evenly, and then the link, in order.
 
+part proofs/more_workers
+
 import ./meter { Meter }
 import ./schedule { Count }
 
@@ -28,6 +30,7 @@ pub data Work { compress_micros: F64, output: F64 }
 pub fn Work.passed_through(size: Size) -> Work { Work { compress_micros: 0.0, output: F64(size) } }
 
 pub fn Work.measured_by(meter: Meter, size: Size) -> Work {
+  claim result.is_never_negative()
   claim if meter.is_measured() {
     identical(result.compress_micros, F64(size) * (meter.micros / meter.input))
       and identical(result.output, F64(size) * (meter.output / meter.input))
@@ -76,6 +79,7 @@ type Queued { number: Count, size: Int, work: Work, needs_worker: Bool } where s
 // processor will take, since levels differ so much in speed, but it says which of these are left.
 pub type Backlog { blocks: Deque<Queued> = Deque() }
   claim is_in_order(@blocks.items())
+  claim every block in @blocks.items() { block.work.is_never_negative() }
 
 pub fn Backlog.new() -> Backlog { Backlog {} }
 
@@ -89,6 +93,7 @@ pub fn Backlog.push(
   queued: Size,
 ) {
   proved require number == no_number or @is_numbered_up_to(number - 1)
+  proved require work.is_never_negative()
 
   claim @has_pushed(old self, number, size, work, needs_worker, queued)
   claim @is_numbered_up_to(number)
@@ -246,6 +251,8 @@ pub fn bottleneck(processor: Meter, link: Meter, workers: Workers) -> Bottleneck
 // The claims above are written in terms of these definitions, which are never compiled.
 
 spec fn bytes_in(blocks: [Queued]) -> Int { blocks.sum(block => block.size) }
+
+pub spec fn Work.is_never_negative(self) -> Bool { not (@compress_micros < 0.0 or @output < 0.0) }
 
 spec fn is_in_order(blocks: [Queued]) -> Bool {
   every at, block in blocks {

@@ -39,6 +39,8 @@ pub fn Profile.is_incompressible(self) -> Bool {
 
 // Returns none for a level that hasn't been measured on this kind.
 pub fn Profile.work(self, effort: Size, size: Size) -> Work? {
+  claim if result is some(work) { work.is_never_negative() }
+
   if effort == 0 { return Work.passed_through(size) }
   found = (try @levels.get(effort - 1)).findings
   if not found.meter.is_measured() { return none }

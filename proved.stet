@@ -5,7 +5,7 @@ import ./findings { Findings, shrank }
 import ./meter { Meter }
 import ./pipeline { elapsed }
 import ./schedule { Schedule }
-import ./shrinkorsend { Choice, Chooser, Count, Options, Prediction, Queues, Waits }
+import ./shrinkorsend { Choice, Chooser, Count, Options, Prediction, Queues, Waits, Workers }
 
 // A report needn't match a choice, so it can be late, repeated, lost or made up.
 pub type Call =
@@ -234,6 +234,44 @@ spec fn Evidence.agrees_with(self, found: Findings) -> Bool {
     and found.newest == @newest
     and (@any_shrank or found.is_against())
     and (not @all_shrank or found.is_in_favor())
+}
+
+// A delivery that's predicted with fewer workers is never longer with more, and nor is a wait.
+pub fn more_workers_never_delay(
+  edit chooser: Chooser<Int>,
+  more: Workers,
+  kind: Text,
+  size: Size,
+  queues: Queues,
+  level: Int?,
+) {
+  require more >= chooser.workers
+
+  claim chooser.workers == more
+  claim chooser.waits(queues).processor <= (old chooser).waits(queues).processor
+  claim chooser.waits(queues).link <= (old chooser).waits(queues).link
+  claim if (old chooser).predict(kind, size, queues, level) is some(before) {
+    chooser.predict(kind, size, queues, level) is some(after) and after.delivery <= before.delivery
+  }
+
+  proof pipeline.waits_are_no_longer(
+    chooser.queue(),
+    queues,
+    chooser.link_meter(),
+    chooser.recent_blocks(),
+    chooser.workers,
+    more,
+  )
+  chooser.set_workers(more)
+}
+
+// Every answer comes from the chooser alone, so none changes if the chooser doesn't.
+pub fn changing_workers_back(edit chooser: Chooser<Int>, meanwhile: Workers) {
+  claim identical(chooser, old chooser)
+
+  workers = chooser.workers
+  chooser.set_workers(meanwhile)
+  chooser.set_workers(workers)
 }
 
 // Sizes up to a terabyte, and microseconds up to 12 days.

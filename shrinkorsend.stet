@@ -363,6 +363,10 @@ internal spec fn Chooser.choices_made(self) -> Int { @blocks_chosen }
 
 internal spec fn Chooser.link_meter(self) -> Meter { @link }
 
+internal spec fn Chooser.recent_blocks(self) -> Meter { @processor }
+
+internal spec fn Chooser.queue(self) -> Backlog { @backlog }
+
 internal spec fn Chooser.found(self, kind: Str, level: Level) -> Findings {
   learned = @profiles.get(kind) else return Findings()
   at = @levels.find(level) else return Findings()
