@@ -1,7 +1,7 @@
 // A pretend processor and link that work at the same time, with reports that arrive only when the
-// work is done.
+// work is done. Blocks finish in any order, but go to the link in the order that they were chosen.
 import random
-import shrinkorsend { Choice, Chooser, Queues }
+import shrinkorsend { Choice, Chooser, Queues, Workers }
 
 pub table Level | megabytes_per_second: Int | percent_left: Int {
   fast          | 400                       | 50
@@ -13,6 +13,7 @@ pub data Setup {
   link_megabytes_per_second: Int,
   // A block is handed over whenever fewer than this many are on their way.
   window: Int,
+  workers: Workers = 1,
   // Each timing and output is off by up to this much.
   noise_percent: Int = 20,
   // Every third block is of a kind that doesn't shrink.
@@ -30,6 +31,7 @@ pub data Trip {
   chosen_at: Duration,
   compress_time: Duration,
   compressed_at: Duration,
+  handed_over_at: Duration,
   send_time: Duration,
   delivered_at: Duration,
 }
@@ -44,8 +46,9 @@ pub fn Run.time_after_warm_up(self) -> Duration {
 }
 
 pub fn run(setup: Setup, policy: Policy, count: Size) -> Run {
-  var chooser = Chooser<Level>.new(copy Level.all), trips = List<Trip>(), rng = random.new(7)
-  var compressed = 0, processor_free = 0s, link_free = 0s
+  var chooser = Chooser<Level>.new(copy Level.all, workers: setup.workers), rng = random.new(7)
+  var trips = List<Trip>(), unreported = List<Trip>(), handed_over = 0
+  var workers_free = List.filled(setup.workers, 0s), handed_over_at = 0s, link_free = 0s
 
   // This is apart from the noise, so every policy gets the same blocks.
   var size_rng = random.new(11)
@@ -56,14 +59,21 @@ pub fn run(setup: Setup, policy: Policy, count: Size) -> Run {
       chooser.record_send(trips[sent - 1].output, trips[sent - 1].send_time)
     }
 
-    while trips.get(compressed) is some(trip) and trip.compressed_at <= now {
+    while unreported.size > 0 and unreported[0].compressed_at <= now {
+      trip = unreported.remove(0)
       chooser.record_block(trip.choice, trip.output, trip.compress_time)
-      compressed += 1
     }
 
+    while trips.get(handed_over) is some(trip) and trip.handed_over_at <= now { handed_over += 1 }
+
+    // A length that's counted back from the newest block can't show several workers' progress.
     queues = Queues {
-      processor: trips[compressed..].sum(trip => bytes_to_compress(trip, now)),
-      link: trips[sent..compressed].sum(trip => trip.output),
+      processor: trips[handed_over..].sum(trip => if setup.workers == 1 {
+        bytes_to_compress(trip, now)
+      } else {
+        trip.choice.size
+      }),
+      link: trips[sent..handed_over].sum(trip => trip.output),
     }
 
     kind = if setup.has_video and at % 3 == 0 { "video" } else { "text" }
@@ -73,28 +83,39 @@ pub fn run(setup: Setup, policy: Policy, count: Size) -> Run {
     predicted = before.predict(kind, block, queues, choice.level)?.delivery
     if policy is :fixed(level) { choice.level = level }
 
-    var output = block, compress_time = 0s
+    // A block that's passed through needs no worker, and is reported when its turn comes.
+    var output = block, compress_time = 0s, compressed_at = max(now, handed_over_at)
     if choice.level is some(level) {
       if kind == "text" {
         output = vary(block * level.percent_left / 100, setup, edit rng)
       }
 
       compress_time = vary(block / level.megabytes_per_second, setup, edit rng) * 1us
+      workers_free.sort()
+      compressed_at = max(now, workers_free[0]) + compress_time
+      workers_free[0] = compressed_at
     }
 
     send_time = vary(output / setup.link_megabytes_per_second, setup, edit rng) * 1us
-    processor_free = max(now, processor_free) + compress_time
-    link_free = max(processor_free, link_free) + send_time
-    trips.push(Trip {
+    handed_over_at = max(handed_over_at, compressed_at)
+    link_free = max(handed_over_at, link_free) + send_time
+    trip = Trip {
       choice,
       output,
       predicted,
       chosen_at: now,
       compress_time,
-      compressed_at: processor_free,
+      compressed_at,
+      handed_over_at,
       send_time,
       delivered_at: link_free,
-    })
+    }
+
+    unreported.insert(
+      unreported.partition_point(other => other.compressed_at <= compressed_at),
+      trip,
+    )
+    trips.push(trip)
   }
 
   Run { chooser, trips }

@@ -90,6 +90,11 @@ test "bytes that no choice accounts for are shared too, and leave no worker free
   expect waits_behind(eight_queued(16), 900_000).0 == 4500us
 }
 
+// This is one of README.md's limits. The block really takes 8 ms, and is sent a millisecond later.
+test "a lone block ahead is predicted to finish as if all the workers shared it" {
+  expect waits_behind(eight_queued(8), size) == (0s, 2ms)
+}
+
 test "the bottleneck goes by the present number of workers" {
   var chooser = after_first_block()
   chooser.set_workers(each(1, 6))

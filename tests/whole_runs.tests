@@ -41,6 +41,36 @@ test "it's within 6% too with small blocks, large ones, or sizes that vary fourf
   expect run(setup, :adaptive, count).time_after_warm_up() * 100 <= best_fixed_time(setup) * 106
 }
 
+test "a pool is within 6% of the best fixed level too, with 1 or 4 blocks for each worker" {
+  workers = each(2, 8, 16)
+  setup = Setup {
+    link_megabytes_per_second: each(1, 5, 20, 50, 200, 500, 1000, 10_000),
+    window: workers * each(1, 4),
+    workers,
+  }
+
+  expect run(setup, :adaptive, count).time_after_warm_up() * 100 <= best_fixed_time(setup) * 106
+}
+
+test "a pool's runs take as long as README.md's table says" {
+  (workers, window, ratios) = each(
+    (2, 2, "1.01 1.01 1.01 1.00 1.00"),
+    (2, 8, "0.93 0.89 1.01 0.72 1.00"),
+    (8, 8, "1.01 1.01 1.01 1.00 1.00"),
+    (8, 32, "1.01 1.00 0.82 1.00 0.92"),
+    (16, 16, "1.01 1.01 1.00 1.00 1.00"),
+    (16, 64, "1.01 0.95 1.01 0.90 0.77"),
+  )
+
+  measured = [5, 50, 300, 1000, 10_000].map(link_megabytes_per_second => {
+    setup = Setup { link_megabytes_per_second, window, workers }
+    time = run(setup, :adaptive, count).time_after_warm_up()
+    (time.float_seconds() / best_fixed_time(setup).float_seconds()).to_fixed(2)
+  })
+
+  expect measured.join(" ") == ratios
+}
+
 // README.md's limits say why a deep queue doesn't keep to this bound.
 test "with no queue and sizes that vary a thousandfold, it's within 6%, trials included" {
   setup = Setup {
