@@ -77,7 +77,8 @@ type Queued { number: Count, size: Int, work: Work, needs_worker: Bool } where s
 
 // The latest blocks that were chosen for, oldest first. A queue length alone can't say how long the
 // processor will take, since levels differ so much in speed, but it says which of these are left.
-pub type Backlog { blocks: Deque<Queued> = Deque() }
+pub type Backlog { blocks: Deque<Queued> = Deque(), bytes: i128 = 0 }
+  claim @bytes == bytes_in(@blocks.items())
   claim is_in_order(@blocks.items())
   claim every block in @blocks.items() { block.work.is_never_negative() }
 
@@ -104,19 +105,23 @@ pub fn Backlog.push(
     kept.is_empty() or bytes_in(kept[1..]) < queued
   }
 
-  (first, ahead) = @find_start(queued)
-  done = if ahead > 0 { first - 1 } else { first }
-  prove done <= 0 or bytes_in(@blocks.items()[done..]) >= queued
-  for dropped in 0..done {
-    invariant identical(@blocks.items(), (old @blocks).items()[dropped..])
+  while @blocks.size > 0 and @bytes - @blocks[0].size >= queued {
+    invariant @blocks.size <= old @blocks.size
+    invariant identical(@blocks.items(), (old @blocks).items()[old @blocks.size - @blocks.size..])
+    invariant @bytes == bytes_in(@blocks.items())
+    invariant @blocks.size == old @blocks.size or @bytes >= queued
 
+    @bytes -= @blocks[0].size
     @blocks.pop_front()
   }
 
-  prove is_in_order(@blocks.items()) by { still_in_order((old @blocks).items(), max(done, 0)) }
+  prove is_in_order(@blocks.items()) by {
+    still_in_order((old @blocks).items(), old @blocks.size - @blocks.size)
+  }
 
   if size > 0 {
     @blocks.push_back(Queued { number, size, work, needs_worker })
+    @bytes += size
   }
 }
 
