@@ -12,6 +12,7 @@ pub type Call =
   | choose(Text, Size, Queues)
   | record_block(Choice<Int>, Size, Duration)
   | record_send(Size, Duration)
+  | set_workers(Workers)
 
 // Trials neither crowd out real work nor stop for good. This holds for any `kind` and `level`.
 pub fn trials_keep_pace(
@@ -47,6 +48,7 @@ pub fn trials_keep_pace(
       }
       :record_block(choice, output, took) => chooser.record_block(choice, output, took) catch _ {}
       :record_send(bytes, took) => chooser.record_send(bytes, took) catch _ {}
+      :set_workers(workers) => chooser.set_workers(workers)
     }
   }
 
@@ -194,6 +196,7 @@ pub fn verdict_follows_reports(
         reports.push(Report { choice, output, choices_made })
       }
       :record_send(bytes, took) => chooser.record_send(bytes, took) catch _ {}
+      :set_workers(workers) => chooser.set_workers(workers)
     }
   }
 
