@@ -106,7 +106,6 @@ pub fn Backlog.push(
   }
 
   while @blocks.size > 0 and @bytes - @blocks[0].size >= queued {
-    invariant @blocks.size <= old @blocks.size
     invariant identical(@blocks.items(), (old @blocks).items()[old @blocks.size - @blocks.size..])
     invariant @bytes == bytes_in(@blocks.items())
     invariant @blocks.size == old @blocks.size or @bytes >= queued
@@ -115,9 +114,7 @@ pub fn Backlog.push(
     @blocks.pop_front()
   }
 
-  prove is_in_order(@blocks.items()) by {
-    still_in_order((old @blocks).items(), old @blocks.size - @blocks.size)
-  }
+  prove is_in_order(@blocks.items())
 
   if size > 0 {
     @blocks.push_back(Queued { number, size, work, needs_worker })
@@ -146,7 +143,6 @@ fn Backlog.find(self, number: Count) -> Size? {
   // Only empty blocks leave gaps in the numbers, so the first guess is usually right.
   var low = 0, high = @blocks.size, guess = min(number - oldest.number, @blocks.size - 1)
   while low < high {
-    invariant 0 <= low <= high <= @blocks.size and (low == high or low <= guess < high)
     invariant every at, block in @blocks.items() {
       if block.number == number { low <= at < high }
     }
@@ -374,11 +370,6 @@ spec fn busy_with(
   }
 
   after_block(head.compress_micros, F64(unsent) * link.micros_per_byte(), head, link, workers)
-}
-
-proof fn still_in_order(blocks: [Queued], dropped: Size) {
-  require is_in_order(blocks), dropped <= blocks.size
-  claim is_in_order(blocks[dropped..])
 }
 
 pub proof fn link_queue_alone(link: Meter, unsent: Size) {

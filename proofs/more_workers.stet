@@ -19,10 +19,12 @@ pub proof fn waits_are_no_longer(
 
   spec blocks = backlog.blocks.items()
   spec slow = busy_with(blocks, queues.processor, queues.link, link, usual, fewer)
-  spec quick = busy_with(blocks, queues.processor, queues.link, link, usual, more)
   queue_is_no_slower(blocks, queues.processor, queues.link, link, usual, fewer, more)
   share_is_no_larger(slow.processor, fewer, more)
   elapsed_keeps_order(slow.processor / F64(more), slow.processor / F64(fewer))
+
+  // The link's wait keeps its order through rounding too.
+  spec quick = busy_with(blocks, queues.processor, queues.link, link, usual, more)
   elapsed_keeps_order(quick.link, slow.link)
 }
 
@@ -94,8 +96,6 @@ proof fn block_is_no_slower(
   share_is_no_larger(micros, fewer, more)
   spec slow = max(micros / F64(fewer), slow_link)
   spec quick = max(micros / F64(more), quick_link)
-  prove is_no_longer(quick, slow)
-  prove not (link.micros_per_byte() < 0.0)
   sum_keeps_order(quick, slow, work.output * link.micros_per_byte())
 }
 
