@@ -24,7 +24,12 @@ pub data Decision { effort: Size, reason: Reason }
 
 pub data Level { findings: Findings = Findings(), schedule: Schedule = Schedule() }
 
-pub type Profile { pub readonly levels: List<Level>, pub readonly options: Options }
+pub type Profile {
+  pub readonly levels: List<Level>,
+  pub readonly options: Options,
+  // The user says that this kind is already compressed.
+  pub is_marked: Bool = false,
+}
 
 pub fn Profile.new(level_count: Size, options: Options) -> Profile {
   claim result.level_count() == level_count
@@ -32,9 +37,9 @@ pub fn Profile.new(level_count: Size, options: Options) -> Profile {
   Profile { levels: List.filled(level_count, Level {}), options }
 }
 
-// Every level has been measured, and none of them saves enough to count.
+// It's marked, or every level has been measured and none of them saves enough to count.
 pub fn Profile.is_incompressible(self) -> Bool {
-  @levels.all(level => level.findings.saves_too_little())
+  @is_marked or @levels.all(level => level.findings.saves_too_little())
 }
 
 // Returns none for a level that hasn't been measured on this kind.
@@ -47,7 +52,7 @@ pub fn Profile.work(self, effort: Size, size: Size) -> Work? {
   work = Work.measured_by(found.meter, size)
 
   // This is why passing an incompressible kind through is also the earliest way to deliver it.
-  if found.saves_enough() { work } else { Work { ..work, output: F64(size) } }
+  if found.saves_enough() and not @is_marked { work } else { Work { ..work, output: F64(size) } }
 }
 
 pub fn Profile.predict(self, effort: Size, size: Size, waits: Waits, link: Meter) -> Prediction? {
@@ -59,7 +64,7 @@ pub fn Profile.decide(self, size: Size, waits: Waits, link: Meter) -> Decision {
   claim if result.reason is not :trial { @is_earliest(result.effort, size, waits, link) }
   claim if result.reason is :trial { @may_try(result.effort, size) }
   claim every at, level in @levels {
-    if level.schedule.is_overdue(size, @least_gap()) {
+    if not @is_marked and level.schedule.is_overdue(size, @least_gap()) {
       result.reason is :trial and result.effort <= at + 1
     }
   }
@@ -99,9 +104,12 @@ fn Profile.trial_gap(self) -> Count { @options.retest_interval.saturating_mul(@l
 fn Profile.due_trial(self, size: Size, link: Meter) -> Size? {
   claim if result is some(effort) { @may_try(effort, size) }
   claim every at, level in @levels {
-    if level.schedule.is_overdue(size, @least_gap()) { result is some(effort) and effort <= at + 1 }
+    if not @is_marked and level.schedule.is_overdue(size, @least_gap()) {
+      result is some(effort) and effort <= at + 1
+    }
   }
 
+  if @is_marked { return none }
   for at, level in @levels {
     // A slowdown only ever delays a trial, so most blocks needn't work one out.
     if not level.schedule.is_due(size, @trial_gap()) { continue }
@@ -145,6 +153,7 @@ fn Profile.slowdown(self, effort: Size, link: Meter) -> Int {
 
 pub fn Profile.note_decision(edit self, decision: Decision, size: Size) {
   claim @options == old @options and @levels.size == old @levels.size
+  claim @is_marked == old @is_marked
   claim every at, before in old @levels { @has_noted(before, at, decision, size) }
 
   gap = @trial_gap()
@@ -199,7 +208,9 @@ pub spec fn Profile.level_count(self) -> Int { @levels.size }
 spec fn Profile.least_gap(self) -> Int { @options.retest_interval * @levels.size }
 
 spec fn Profile.may_try(self, effort: Int, size: Int) -> Bool {
-  1 <= effort <= @levels.size and @levels[effort - 1].schedule.allows_trial(size, @least_gap())
+  not @is_marked
+    and 1 <= effort <= @levels.size
+    and @levels[effort - 1].schedule.allows_trial(size, @least_gap())
 }
 
 spec fn Profile.has_noted(self, before: Level, at: Int, decision: Decision, size: Int) -> Bool {

@@ -108,6 +108,9 @@ pub type Chooser<Level: Owned + Copy + Equal> {
   claim every pub method except [choose] {
     every kind: Text { @has_same_schedules(old self, kind) }
   }
+  claim every pub method except [mark_compressed, unmark_compressed] {
+    every kind: Text { @is_marked(kind) == (old self).is_marked(kind) }
+  }
 
 // List the levels from the least effort to the most. Leave out passing through, which is built in.
 pub fn Chooser.new(
@@ -151,6 +154,23 @@ pub fn Chooser.set_workers(edit self, workers: Workers) {
   @workers = workers
 }
 
+// Says that a kind is already compressed. Until the mark is taken off, it counts as incompressible
+// whatever was reported, and gets no trials. Blocks that have had their choice keep it.
+pub fn Chooser.mark_compressed(edit self, kind: Str) {
+  claim @has_set_mark(old self, kind, true)
+
+  edit learned = @profiles.get_or_insert_by(kind, () => Profile(@levels.size, @options))
+  learned.is_marked = true
+}
+
+// Takes a kind's mark off, if it has one, so that its trials start again.
+pub fn Chooser.unmark_compressed(edit self, kind: Str) {
+  claim @has_set_mark(old self, kind, false)
+  claim if not (old self).is_marked(kind) { identical(self, old self) }
+
+  if edit @profiles.get(kind) is some(learned) { learned.is_marked = false }
+}
+
 // Chooses the level for the next block, which is then taken to have joined the processor's queue.
 pub fn Chooser.choose(edit self, kind: Str, size: Size, queues: Queues) -> Choice<Level> {
   claim result.kind == kind and result.size == size
@@ -165,7 +185,10 @@ pub fn Chooser.choose(edit self, kind: Str, size: Size, queues: Queues) -> Choic
     (result.reason is :incompressible) == (old self).is_incompressible(kind)
   }
 
-  // No trial comes before its interval, and one that's overdue only gives way to less effort.
+  claim if (old self).is_marked(kind) { result.level is none and result.reason is :incompressible }
+
+  // No trial comes before its interval, and one that's overdue only gives way to less effort, or to
+  // a mark.
   claim if result.reason is :trial {
     result.level is some(level)
       and @levels.has(level)
@@ -173,7 +196,8 @@ pub fn Chooser.choose(edit self, kind: Str, size: Size, queues: Queues) -> Choic
   }
 
   claim every at, level in @levels {
-    if (old self).schedule(kind, level).is_overdue(size, @gap()) {
+    if not (old self).is_marked(kind)
+        and (old self).schedule(kind, level).is_overdue(size, @gap()) {
       result.reason is :trial and result.level is some(tried) and @levels[..at + 1].has(tried)
     }
   }
@@ -290,7 +314,7 @@ pub fn Chooser.waits(self, queues: Queues) -> Waits {
 }
 
 // Predicts how the next block would fare at a level, or passed through if `level` is none. Returns
-// none if that level hasn't been measured on this kind.
+// none if that level hasn't been measured on this kind. A marked kind is predicted not to shrink.
 pub fn Chooser.predict(self, kind: Str, size: Size, queues: Queues, level: Level?) -> Prediction? {
   claim if @expected_work(kind, size, level) is some(work) {
     result == pipeline.predict(work, @waits(queues), @link)
@@ -307,9 +331,11 @@ pub fn Chooser.predict(self, kind: Str, size: Size, queues: Queues, level: Level
   (try @profiles.get(kind)).predict(effort, size, waits, @link)
 }
 
-// Whether every level has been measured on this kind, and none saves `min_savings_percent`.
+// Whether this kind is marked, or every level has been measured on it and none saves
+// `min_savings_percent`.
 pub fn Chooser.is_incompressible(self, kind: Str) -> Bool {
-  claim result == every level in @levels { @found(kind, level).saves_too_little() }
+  claim result
+    == (@is_marked(kind) or every level in @levels { @found(kind, level).saves_too_little() })
 
   @profiles.get(kind) is some(learned) and learned.is_incompressible()
 }
@@ -359,6 +385,19 @@ internal spec fn Chooser.schedule(self, kind: Str, level: Level) -> Schedule {
   learned.levels[at].schedule
 }
 
+internal spec fn Chooser.is_marked(self, kind: Str) -> Bool {
+  @profiles.get(kind) is some(learned) and learned.is_marked
+}
+
+// Whether this is `before` with one kind's mark on or off, and with nothing else changed.
+spec fn Chooser.has_set_mark(self, before: Chooser<Level>, kind: Str, is_on: Bool) -> Bool {
+  @is_marked(kind) == is_on
+    and identical(self, Chooser { ..before, profiles: @profiles })
+    and every other: Text {
+      other == kind or identical(@profiles.get(other), before.profiles.get(other))
+    }
+}
+
 internal spec fn Chooser.choices_made(self) -> Int { @blocks_chosen }
 
 internal spec fn Chooser.link_meter(self) -> Meter { @link }
@@ -379,9 +418,10 @@ spec fn Chooser.expected_work(self, kind: Str, size: Size, level: Level?) -> Wor
   found = @found(kind, named)
   sums = found.meter
   if not sums.is_measured() { return none }
+  does_shrink = found.saves_enough() and not @is_marked(kind)
   Work {
     compress_micros: F64(size) * (sums.micros / sums.input),
-    output: if found.saves_enough() { F64(size) * (sums.output / sums.input) } else { F64(size) },
+    output: if does_shrink { F64(size) * (sums.output / sums.input) } else { F64(size) },
   }
 }
 

@@ -94,6 +94,18 @@ fn Pair.change_workers(edit self) {
   @model.workers = workers
 }
 
+// The kind may have the mark already, or have none to take off.
+fn Pair.change_mark(edit self) {
+  kind = kinds[@rng.below(kinds.size)]
+  if @rng.below(2) == 0 {
+    @chooser.mark_compressed(kind)
+    @model.marked.push(kind)
+  } else {
+    @chooser.unmark_compressed(kind)
+    @model.marked.retain(other => other != kind)
+  }
+}
+
 test "every answer is the plain model's, for blocks from a byte to many gigabytes" (seed: u32) {
   var rng = random.new(seed)
 
@@ -120,11 +132,12 @@ test "every answer is the plain model's, for blocks from a byte to many gigabyte
     price: none,
   })
 
-  is_pool = each(false, true)
+  (is_pool, has_marks) = each((false, false), (true, false), (true, true))
   for _ in 0..3 {
     nanos_per_byte = [10, 200, 1000, 50_000][pair.rng.below(4)]
     for _ in 0..100 {
       if is_pool and pair.rng.below(10) == 0 { pair.change_workers() }
+      if has_marks and pair.rng.below(10) == 0 { pair.change_mark() }
       match pair.rng.below(10) {
         0..=2 => pair.choose()
         3..=6 => pair.report()

@@ -15,6 +15,7 @@ pub data Model {
   levels: List<Int>,
   options: Options,
   workers: Int = 1,
+  marked: List<Text> = [],
   choices: List<Choice<Int>> = [],
   reports: List<Report> = [],
   sends: List<Sample> = [],
@@ -93,7 +94,7 @@ pub fn Model.usual_price(self, size: Size) -> Price { (@recent() else untouched)
 pub fn Model.price(self, kind: Str, size: Size, level: Int?) -> Price? {
   named = level else return untouched.times(size)
   known = try @known(kind, named)
-  output = if known.saves_enough { known.per_byte.output } else { 1.0 }
+  output = if known.saves_enough and not @marked.has(kind) { known.per_byte.output } else { 1.0 }
   Price { micros: known.per_byte.micros, output }.times(size)
 }
 
@@ -141,7 +142,7 @@ pub fn Model.predict(self, kind: Str, size: Size, waits: Waits, level: Int?) -> 
 }
 
 pub fn Model.is_incompressible(self, kind: Str) -> Bool {
-  @levels.all(level => @known(kind, level)?.saves_enough == false)
+  @marked.has(kind) or @levels.all(level => @known(kind, level)?.saves_enough == false)
 }
 
 pub fn Model.bottleneck(self) -> Bottleneck? {
@@ -200,6 +201,10 @@ fn Model.is_due(self, kind: Str, size: Size, at: Size) -> Bool {
 
 pub fn Model.choice(self, kind: Str, size: Size, waits: Waits) -> Choice<Int> {
   number = @choices.size + 1
+  if @marked.has(kind) {
+    return Choice { kind, size, level: none, reason: :incompressible, number }
+  }
+
   for at, level in @levels {
     if @is_due(kind, size, at) { return Choice { kind, size, level, reason: :trial, number } }
   }

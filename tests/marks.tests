@@ -1,0 +1,123 @@
+// Kinds that are marked as already compressed.
+import shrinkorsend { Choice, Chooser, Queues, Totals, Waits }
+import ./helpers { block, compress_text, idle, run_block, trained }
+import ./one_level { trial_numbers }
+
+const levels: List<Text> = ["fast", "middle", "best"]
+
+// Runs blocks of 10,000 bytes that no level shrinks, over a link of 100 MB/s. Each is reported and
+// sent before the next is chosen.
+fn run(edit chooser: Chooser<Text>, kind: Str, count: Size) -> List<Choice<Text>> {
+  var choices = List<Choice<Text>>()
+  for _ in 0..count {
+    choice = chooser.choose(kind, 10_000, idle)
+    chooser.record_block(choice, 10_000, if choice.level is none { 0s } else { 100us })
+    chooser.record_send(10_000, 100us)
+    choices.push(choice)
+  }
+
+  choices
+}
+
+fn describe(choices: [Choice<Text>]) -> Text {
+  choices.map(choice => "{choice.level else "passed"} {choice.reason}").join(", ")
+}
+
+fn after_marked_video() -> Chooser<Text> {
+  var chooser = Chooser<Text>.new(levels)
+  chooser.mark_compressed("video")
+  expect chooser.is_incompressible("video")
+  for at, choice in run(edit chooser, "video", 1000) {
+    expect choice.level is none and choice.reason == :incompressible and choice.number == at + 1
+  }
+
+  expect describe([chooser.choose("video", 0, idle)]) == "passed incompressible"
+  chooser
+}
+
+test "a kind that's marked from the start is passed through, and counts like any other" {
+  chooser = after_marked_video()
+  expect chooser.totals == Totals { input_bytes: 10_000_000, output_bytes: 10_000_000 }
+  expect chooser.totals.bytes_saved() == 0 and chooser.bottleneck() == :link
+  for level in levels { expect chooser.predict("video", 10_000, idle, level) is none }
+  expect chooser.predict("video", 10_000, idle, none)?.delivery == 100us
+}
+
+test "a mark leaves other kinds their trials" {
+  var chooser = after_marked_video()
+  expect not chooser.is_incompressible("logs")
+  expect describe(run(edit chooser, "logs", 3)) == "fast trial, middle trial, best trial"
+  expect describe(run(edit chooser, "video", 1)) == "passed incompressible"
+}
+
+test "first trials come once the mark is off" {
+  var chooser = after_marked_video()
+  chooser.unmark_compressed("video")
+  expect not chooser.is_incompressible("video")
+  expect describe(run(edit chooser, "video", 3)) == "fast trial, middle trial, best trial"
+  expect chooser.is_incompressible("video")
+  expect describe(run(edit chooser, "video", 1)) == "passed incompressible"
+}
+
+test "taking the mark off once is enough, however often it was put on" {
+  var chooser = Chooser<Text>.new(levels)
+  for _ in 0..each(0, 1, 2) { chooser.mark_compressed("video") }
+  chooser.unmark_compressed("video")
+  expect not chooser.is_incompressible("video")
+  expect describe(run(edit chooser, "video", 1)) == "fast trial"
+}
+
+// The first three trials, if blocks from 11 to `last_marked` have the mark.
+fn trials_with_mark_until(last_marked: Size) -> List<Int> {
+  var chooser = Chooser<Text>.new(["fast"])
+  var choices = run(edit chooser, "video", 10)
+  chooser.mark_compressed("video")
+  choices += run(edit chooser, "video", last_marked - 10)
+  chooser.unmark_compressed("video")
+  choices += run(edit chooser, "video", 180 - last_marked)
+  trial_numbers(choices)
+}
+
+test "marked blocks count toward retests, which wait for the mark to come off" {
+  var never_marked = Chooser<Text>.new(["fast"])
+  expect trial_numbers(run(edit never_marked, "video", 180)) == [1, 66, 131]
+  expect trials_with_mark_until(each(10, 50)) == [1, 66, 131]
+  expect trials_with_mark_until(100) == [1, 101, 166]
+}
+
+test "a block that was chosen before the mark is reported as usual" {
+  var chooser = Chooser<Text>.new(levels)
+  chooser.record_send(10_000, 100us)
+  first = chooser.choose("video", 10_000, idle)
+  chooser.mark_compressed("video")
+  second = chooser.choose("video", 10_000, Queues { processor: 10_000 })
+  expect describe([first, second]) == "fast trial, passed incompressible"
+  chooser.record_block(first, 10_050, 800us)
+  expect chooser.totals.bytes_saved() == -50
+  chooser.unmark_compressed("video")
+  expect describe(run(edit chooser, "video", 2)) == "middle trial, best trial"
+  expect chooser.predict("video", 10_000, idle, "fast")?.compress_time == 800us
+}
+
+test "a queued block keeps its price, and a marked one queues behind it" {
+  var chooser = trained(1s)
+  expect chooser.choose("text", block, idle).level == "best"
+  chooser.mark_compressed("text")
+  expect chooser.waits(Queues { processor: block }) == Waits { processor: 100ms, link: 350ms }
+  _ = chooser.choose("text", block, Queues { processor: block })
+  expect chooser.waits(Queues { processor: 2 * block }) == Waits { processor: 100ms, link: 1350ms }
+}
+
+test "a kind that's known to shrink is predicted not to, for just as long as it's marked" {
+  var chooser = trained(1s)
+  chooser.mark_compressed("text")
+  expect chooser.is_incompressible("text")
+  expect chooser.predict("text", block, idle, none)?.delivery == 1s
+  expect chooser.predict("text", block, idle, "fast")?.delivery == 1010ms
+  expect chooser.predict("text", block, idle, "best")?.delivery == 1100ms
+  expect describe([run_block(edit chooser, "text", compress_text)]) == "passed incompressible"
+
+  chooser.unmark_compressed("text")
+  expect chooser.predict("text", block, idle, "best")?.delivery == 350ms
+  expect describe([run_block(edit chooser, "text", compress_text)]) == "best earliest"
+}
