@@ -33,6 +33,7 @@
 - A saving under `min_savings_percent` is predicted as none, so that passing an incompressible kind through is also its earliest delivery.
 - A level that makes a kind larger is predicted to leave it the same size.
 - While a kind is marked, its measured levels are predicted to save nothing, which keeps rule 1. Their reports are still learned from, and their savings are predicted again once the mark is off.
+- Under a mark, a retest falls due by the usual schedule, with n worked out as if no level saved anything.
 - A retest that falls due under a mark is owed until it's made, even if a large block or a change of speed would since have put it off. It comes with the next block that isn't empty once the mark is off, unless that block is too large for rule 11. If such a block goes to that level on its merits, that puts the retest off like any other use.
 - An empty block is passed through, and is never a trial. It's never queued either, since a length in bytes can't cover it, so any output that's reported for it adds to no wait.
 - A level's largest block since its last trial can be one that went to any level, itself included. Only its next trial forgets it.

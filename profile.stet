@@ -110,14 +110,23 @@ fn Profile.due_trial(self, size: Size, link: Meter) -> Size? {
   }
 
   if @is_marked { return none }
-  for at, level in @levels {
-    // A slowdown only ever delays a trial, so most blocks needn't work one out.
-    if not level.schedule.is_due(size, @trial_gap()) { continue }
-    gap = @trial_gap().saturating_mul(@slowdown(at + 1, link))
-    if level.schedule.is_due(size, gap) { return at + 1 }
+  for at in 0..@levels.size {
+    if @is_due(at, size, link) { return at + 1 }
   }
 
   none
+}
+
+fn Profile.is_due(self, at: Size, size: Size, link: Meter) -> Bool {
+  require at < @levels.size
+
+  claim if result { @levels[at].schedule.allows_trial(size, @least_gap()) }
+  claim if @levels[at].schedule.is_overdue(size, @least_gap()) { result }
+
+  // A slowdown only ever delays a trial, so most blocks needn't work one out.
+  timetable = @levels[at].schedule
+  if not timetable.is_due(size, @trial_gap()) { return false }
+  timetable.is_owed or timetable.is_due(size, @trial_gap().saturating_mul(@slowdown(at + 1, link)))
 }
 
 // How many times longer a block takes at this effort than at the cheapest. Trials are that much
@@ -151,14 +160,16 @@ fn Profile.slowdown(self, effort: Size, link: Meter) -> Int {
   if cost <= cheapest { 1 } else { (cost / cheapest).round().to_int_clamped(1, max_slowdown) }
 }
 
-pub fn Profile.note_decision(edit self, decision: Decision, size: Size) {
+pub fn Profile.note_decision(edit self, decision: Decision, size: Size, link: Meter) {
   claim @options == old @options and @levels.size == old @levels.size
   claim @is_marked == old @is_marked
   claim every at, before in old @levels { @has_noted(before, at, decision, size) }
 
   gap = @trial_gap()
   for at in 0..@levels.size {
+    is_held_back = @is_marked and @is_due(at, size, link)
     edit timetable = @levels[at].schedule
+    if is_held_back { timetable.is_owed = true }
     if at + 1 != decision.effort {
       timetable.note_skip(size)
     } else if decision.reason is :trial {
@@ -222,6 +233,7 @@ spec fn Profile.has_noted(self, before: Level, at: Int, decision: Decision, size
       size,
       at + 1 == decision.effort,
       is_trial,
+      @is_marked,
       @least_gap(),
     )
 }

@@ -143,6 +143,7 @@ proof fn still_agrees(
     choice.size,
     choice.level == level,
     choice.reason is :trial,
+    false,
     gap,
   )
   require if choice.reason is :trial and choice.level == level {

@@ -16,6 +16,9 @@ pub type Schedule {
   pub readonly bytes_since: Count = 0,
   // The size of the largest block since then, whichever level it went to.
   pub readonly largest_since: Size = 0,
+  // The next trial fell due while the kind was marked, so only the block that it would fall on can
+  // be too large for it.
+  pub is_owed: Bool = false,
 }
 
 pub fn Schedule.new() -> Schedule { Schedule {} }
@@ -26,14 +29,15 @@ pub fn Schedule.new() -> Schedule { Schedule {} }
 pub fn Schedule.is_due(self, size: Size, gap: Count) -> Bool {
   count = @bytes_since.saturating_add(size)
   if size == 0 or count <= gap.saturating_mul(@trial_size) { return false }
-  @trial_size < least_reliable_trial
-    or i128(count) * size_spread > i128(gap) * max(@largest_since, size)
+  largest = if @is_owed { size } else { max(@largest_since, size) }
+  @trial_size < least_reliable_trial or i128(count) * size_spread > i128(gap) * largest
 }
 
 pub fn Schedule.note_trial(edit self, size: Size) {
   @trial_size = size
   @bytes_since = 0
   @largest_since = 0
+  @is_owed = false
 }
 
 // A level that's chosen on its merits is measured anyway, so each use puts its trial off.
@@ -53,11 +57,13 @@ pub spec fn Schedule.allows_trial(self, size: Int, gap: Int) -> Bool {
   count = min(@bytes_since + size, Int.max_value())
   size > 0
     and count > gap * @trial_size
-    and if @trial_size >= 4096 { 4 * count > gap * @largest_since and 4 * count > gap * size }
+    and if @trial_size >= 4096 {
+      (@is_owed or 4 * count > gap * @largest_since) and 4 * count > gap * size
+    }
 }
 
 pub spec fn Schedule.is_overdue(self, size: Int, gap: Int) -> Bool {
-  @allows_trial(size, 1000 * gap)
+  @allows_trial(size, 1000 * gap) or (@is_owed and @allows_trial(size, gap))
 }
 
 // Whether this is `before` with one more block counted. `is_ours` says that it went to this level.
@@ -67,14 +73,20 @@ pub spec fn Schedule.has_counted(
   size: Int,
   is_ours: Bool,
   is_trial: Bool,
+  is_marked: Bool,
   gap: Int,
 ) -> Bool {
   if is_ours and is_trial {
-    return @trial_size == size and @bytes_since == 0 and @largest_since == 0
+    return @trial_size == size and @bytes_since == 0 and @largest_since == 0 and not @is_owed
   }
 
   count = if is_ours { before.bytes_since - gap * size } else { before.bytes_since + size }
   @trial_size == before.trial_size
     and @bytes_since == min(max(count, 0), Int.max_value())
     and @largest_since == max(before.largest_since, size)
+    and if @is_owed {
+      before.is_owed or (is_marked and before.allows_trial(size, gap))
+    } else {
+      not before.is_owed and not (is_marked and before.is_overdue(size, gap))
+    }
 }

@@ -209,6 +209,7 @@ pub fn Chooser.choose(edit self, kind: Str, size: Size, queues: Queues) -> Choic
       size,
       result.level == level,
       result.reason is :trial,
+      @is_marked(kind),
       @gap(),
     )
   }
@@ -229,7 +230,7 @@ pub fn Chooser.choose(edit self, kind: Str, size: Size, queues: Queues) -> Choic
   edit learned = @profiles.get_or_insert_by(kind, () => Profile(@levels.size, @options))
   decision = learned.decide(size, waits, @link)
   proof choice_is_preferred(old self, learned, decision, kind, size, queues)
-  learned.note_decision(decision, size)
+  learned.note_decision(decision, size, @link)
 
   work = learned.work(decision.effort, size) else Work.measured_by(@processor, size)
   @blocks_chosen = @blocks_chosen.saturating_add(1)

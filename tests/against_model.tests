@@ -45,7 +45,7 @@ fn Pair.choose(edit self) {
 
   price = @model.price(kind, size, choice.level) else @model.usual_price(size)
   @queue.push(Waiting { choice, size, left: size, price })
-  @model.choices.push(choice)
+  @model.add_choice(choice)
   @unreported.push(choice)
 }
 

@@ -121,3 +121,56 @@ test "a kind that's known to shrink is predicted not to, for just as long as it'
   expect chooser.predict("text", block, idle, "best")?.delivery == 350ms
   expect describe([run_block(edit chooser, "text", compress_text)]) == "best earliest"
 }
+
+// The only level's retest fell due at block 66, under a mark that's still on.
+fn with_retest_due() -> Chooser<Text> {
+  var chooser = Chooser<Text>.new(["fast"])
+  _ = run(edit chooser, "video", 10)
+  chooser.mark_compressed("video")
+  _ = run(edit chooser, "video", 56)
+  chooser
+}
+
+test "retests that fell due skip empty blocks, and go by least effort" {
+  var chooser = Chooser<Text>.new(levels)
+  _ = run(edit chooser, "video", 3)
+  chooser.mark_compressed("video")
+  _ = run(edit chooser, "video", 1000)
+  chooser.unmark_compressed("video")
+  expect describe([0, 10_000, 0, 10_000, 1].map(size => chooser.choose("video", size, idle)))
+    == "passed incompressible, fast trial, passed incompressible, middle trial, best trial"
+}
+
+test "a retest that fell due isn't lost to a large block or a faster link under the mark" {
+  var chooser = with_retest_due()
+  if each(true, false) {
+    _ = chooser.choose("video", 100 * block, idle)
+  } else {
+    chooser.record_send(100 * block, 1ms)
+  }
+
+  chooser.unmark_compressed("video")
+  expect describe(run(edit chooser, "video", 2)) == "fast trial, passed incompressible"
+}
+
+test "a large block under the mark puts off a retest that hadn't fallen due" {
+  var chooser = Chooser<Text>.new(["fast"])
+  _ = run(edit chooser, "video", 65)
+  chooser.mark_compressed("video")
+  _ = chooser.choose("video", 100 * block, idle)
+  chooser.unmark_compressed("video")
+  expect trial_numbers(run(edit chooser, "video", 100)).is_empty()
+}
+
+test "a retest that fell due skips a block that would give it more than its share" {
+  // 650,000 bytes have gone by, and it may have an eighth of those and its own.
+  (size, reasons) = each(
+    (92_857, "fast trial, passed incompressible"),
+    (92_858, "passed incompressible, fast trial"),
+    (100 * block, "passed incompressible, fast trial"),
+  )
+
+  var chooser = with_retest_due()
+  chooser.unmark_compressed("video")
+  expect describe([size, 10_000].map(next => chooser.choose("video", next, idle))) == reasons
+}

@@ -16,6 +16,8 @@ pub data Model {
   options: Options,
   workers: Int = 1,
   marked: List<Text> = [],
+  // Each marked block that would have been a level's trial, by its number and the level's position.
+  held_back: List<(Int, Size)> = [],
   choices: List<Choice<Int>> = [],
   reports: List<Report> = [],
   sends: List<Sample> = [],
@@ -179,24 +181,38 @@ fn Model.slowdown(self, kind: Str, at: Size) -> Int {
 
 fn Model.is_due(self, kind: Str, size: Size, at: Size) -> Bool {
   gap = @options.retest_interval * @levels.size
-  var trial_size = 0, gone_by = 0, largest = 0
+  var trial_size = 0, gone_by = 0, largest = 0, is_owed = false
   for choice in @choices {
     if choice.kind != kind { continue }
     largest = max(largest, choice.size)
+    if @held_back.has((choice.number, at)) { is_owed = true }
     if choice.level != @levels[at] {
       gone_by += choice.size
     } else if choice.reason is :trial {
       trial_size = choice.size
       gone_by = 0
       largest = 0
+      is_owed = false
     } else {
       gone_by = max(gone_by - gap * choice.size, 0)
     }
   }
 
-  wait = gap * @slowdown(kind, at)
+  // Neither speeds nor earlier large blocks put off a trial that has already fallen due.
+  if is_owed { largest = 0 }
+  wait = if is_owed { gap } else { gap * @slowdown(kind, at) }
   for_largest = if trial_size < 4096 { 0 } else { wait * max(largest, size) / 4 }
   size > 0 and gone_by + size > max(wait * trial_size, for_largest)
+}
+
+pub fn Model.add_choice(edit self, choice: Choice<Int>) {
+  for at in 0..@levels.size {
+    if @marked.has(choice.kind) and @is_due(choice.kind, choice.size, at) {
+      @held_back.push((choice.number, at))
+    }
+  }
+
+  @choices.push(choice)
 }
 
 pub fn Model.choice(self, kind: Str, size: Size, waits: Waits) -> Choice<Int> {
