@@ -13,15 +13,21 @@ pub type Call =
   | record_block(Choice<Int>, Size, Duration)
   | record_send(Size, Duration)
   | set_workers(Workers)
+  | mark_compressed(Text)
+  | unmark_compressed(Text)
 
-// Trials neither crowd out real work nor stop for good. This holds for any `kind` and `level`.
+// A choice, and whether the calls before it had left its kind marked.
+pub data Chosen { choice: Choice<Int>, is_marked: Bool }
+
+// Trials neither crowd out real work nor stop for good, except under a mark. This holds for any
+// `kind` and `level`.
 pub fn trials_keep_pace(
   levels: List<Int>,
   options: Options,
   calls: [Call],
   kind: Text,
   level: Int,
-) -> List<Choice<Int>> {
+) -> List<Chosen> {
   require levels.has(level)
 
   spec gap = options.retest_interval * levels.size
@@ -30,8 +36,9 @@ pub fn trials_keep_pace(
   claim if succeeds { not tally(result, kind, level).is_outsized(gap) }
   claim if succeeds { not tally(result, kind, level).is_neglected(gap) }
 
-  var chooser = Chooser<Int>.new(levels, options), choices = List<Choice<Int>>()
+  var chooser = Chooser<Int>.new(levels, options), choices = List<Chosen>(), marks = Set<Text>()
   for call in calls {
+    invariant marks.has(kind) == chooser.is_marked(kind)
     invariant tally(choices, kind, level).agrees_with(chooser.schedule(kind, level), gap)
 
     match call {
@@ -39,16 +46,25 @@ pub fn trials_keep_pace(
         spec seen = tally(choices, kind, level)
         spec before = chooser.schedule(kind, level)
         choice = chooser.choose(name, size, queues)
+        chosen = Chosen { choice, is_marked: marks.has(name) }
         spec after = chooser.schedule(kind, level)
-        prove if name == kind { seen.after(choice, level).agrees_with(after, gap) } by {
-          still_agrees(seen, choice, level, before, after, gap)
+        prove if name == kind { seen.after(chosen, level).agrees_with(after, gap) } by {
+          still_agrees(seen, chosen, level, before, after, gap)
         }
 
-        choices.push(choice)
+        choices.push(chosen)
       }
       :record_block(choice, output, took) => chooser.record_block(choice, output, took) catch _ {}
       :record_send(bytes, took) => chooser.record_send(bytes, took) catch _ {}
       :set_workers(workers) => chooser.set_workers(workers)
+      :mark_compressed(name) => {
+        chooser.mark_compressed(name)
+        marks.add(name)
+      }
+      :unmark_compressed(name) => {
+        chooser.unmark_compressed(name)
+        marks.swap_remove(name)
+      }
     }
   }
 
@@ -69,24 +85,25 @@ spec data Tally {
   skipped: Int = 0,
   // The size of the largest block since its latest trial.
   largest: Int = 0,
-  // The latest block wasn't empty, and yet no level was tried on it.
+  // The latest block wasn't empty or marked, and yet no level was tried on it.
   missed_a_chance: Bool = false,
 }
 
-spec fn tally(choices: [Choice<Int>], kind: Str, level: Int) -> Tally {
-  choice = choices.last() else return Tally {}
+spec fn tally(choices: [Chosen], kind: Str, level: Int) -> Tally {
+  chosen = choices.last() else return Tally {}
   before = tally(choices[..choices.size - 1], kind, level)
-  if choice.kind == kind { before.after(choice, level) } else { before }
+  if chosen.choice.kind == kind { before.after(chosen, level) } else { before }
 }
 
-spec fn Tally.after(self, choice: Choice<Int>, level: Int) -> Tally {
+spec fn Tally.after(self, chosen: Chosen, level: Int) -> Tally {
+  choice = chosen.choice
   size = choice.size
   is_trial = choice.reason is :trial
   next = Tally {
     ..self,
     all_bytes: @all_bytes + size,
     largest: max(@largest, size),
-    missed_a_chance: size > 0 and not is_trial,
+    missed_a_chance: size > 0 and not is_trial and not chosen.is_marked,
   }
 
   if choice.level != level { return Tally { ..next, skipped: @skipped + size } }
@@ -131,38 +148,43 @@ spec fn Tally.agrees_with(self, schedule: Schedule, gap: Int) -> Bool {
 
 proof fn still_agrees(
   seen: Tally,
-  choice: Choice<Int>,
+  chosen: Chosen,
   level: Int,
   before: Schedule,
   after: Schedule,
   gap: Int,
 ) {
+  spec choice = chosen.choice
+
   require seen.agrees_with(before, gap) and gap >= 0
   require after.has_counted(
     before,
     choice.size,
     choice.level == level,
     choice.reason is :trial,
-    false,
+    chosen.is_marked,
     gap,
   )
   require if choice.reason is :trial and choice.level == level {
     before.allows_trial(choice.size, gap)
   }
 
-  require if before.is_overdue(choice.size, gap) { choice.reason is :trial }
+  require if not chosen.is_marked and before.is_overdue(choice.size, gap) {
+    choice.reason is :trial
+  }
 
-  claim seen.after(choice, level).agrees_with(after, gap)
+  claim seen.after(chosen, level).agrees_with(after, gap)
 }
 
 // `choices_made` is how many blocks had been chosen for when the report came.
 pub data Report { choice: Choice<Int>, output: Size, choices_made: Count }
 
-// The reports of blocks that a chooser accepted, and what it then said of one kind.
-pub data Verdict { reports: List<Report>, is_incompressible: Bool }
+// The reports of blocks that a chooser accepted, whether the calls left one kind marked, and what
+// the chooser then said of it.
+pub data Verdict { reports: List<Report>, is_marked: Bool, is_incompressible: Bool }
 
-// Whether a kind is incompressible follows from the sizes that were reported. The case that's left
-// open is a level whose reports disagree, which the model in tests/ covers.
+// Whether a kind is incompressible follows from its mark and the sizes that were reported. The case
+// that's left open is a level whose reports disagree, which the model in tests/ covers.
 pub fn verdict_follows_reports(
   levels: List<Int>,
   options: Options,
@@ -171,20 +193,23 @@ pub fn verdict_follows_reports(
 ) -> Verdict {
   spec least = options.min_savings_percent
 
+  claim if succeeds and result.is_marked { result.is_incompressible }
   claim if succeeds and every level in levels {
     evidence(result.reports, kind, level, least).is_all_against()
   } {
     result.is_incompressible
   }
 
-  claim if succeeds and result.is_incompressible {
+  claim if succeeds and result.is_incompressible and not result.is_marked {
     every level in levels {
       evidence(result.reports, kind, level, least).is_partly_against()
     }
   }
 
   var chooser = Chooser<Int>.new(levels, options), reports = List<Report>(), choices_made = 0
+  var is_marked = false
   for call in calls {
+    invariant is_marked == chooser.is_marked(kind)
     invariant choices_made == chooser.choices_made()
     invariant every level in levels {
       evidence(reports, kind, level, least).agrees_with(chooser.found(kind, level))
@@ -198,10 +223,18 @@ pub fn verdict_follows_reports(
       }
       :record_send(bytes, took) => chooser.record_send(bytes, took) catch _ {}
       :set_workers(workers) => chooser.set_workers(workers)
+      :mark_compressed(name) => {
+        chooser.mark_compressed(name)
+        if name == kind { is_marked = true }
+      }
+      :unmark_compressed(name) => {
+        chooser.unmark_compressed(name)
+        if name == kind { is_marked = false }
+      }
     }
   }
 
-  Verdict { reports, is_incompressible: chooser.is_incompressible(kind) }
+  Verdict { reports, is_marked, is_incompressible: chooser.is_incompressible(kind) }
 }
 
 // What one level's reports on one kind have shown, from that of its latest trial on. A trial
