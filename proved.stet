@@ -311,6 +311,31 @@ pub fn changing_workers_back(edit chooser: Chooser<Int>, meanwhile: Workers) {
   chooser.set_workers(workers)
 }
 
+// If the kind had no mark, all that the chooser knows is as it was, and so are its answers. That
+// its later choices are the same too is left to the model in tests/.
+pub fn taking_a_mark_straight_off(
+  edit chooser: Chooser<Int>,
+  marked: Text,
+  kind: Text,
+  size: Size,
+  queues: Queues,
+  level: Int?,
+) {
+  spec before = old chooser
+  spec was_unmarked = not before.is_marked(marked)
+
+  claim if was_unmarked { chooser.is_same_as(before) }
+  claim chooser.totals == before.totals and chooser.bottleneck() == before.bottleneck()
+  claim chooser.waits(queues) == before.waits(queues)
+  claim if was_unmarked {
+    chooser.is_incompressible(kind) == before.is_incompressible(kind)
+      and chooser.predict(kind, size, queues, level) == before.predict(kind, size, queues, level)
+  }
+
+  chooser.mark_compressed(marked)
+  chooser.unmark_compressed(marked)
+}
+
 // Sizes up to a terabyte, and microseconds up to 12 days.
 pub type Modest = Int where 1 <= it <= 1 << 40
 

@@ -158,6 +158,7 @@ pub fn Chooser.set_workers(edit self, workers: Workers) {
 // whatever was reported, and gets no trials. Blocks that have had their choice keep it.
 pub fn Chooser.mark_compressed(edit self, kind: Str) {
   claim @has_set_mark(old self, kind, true)
+  claim if (old self).is_marked(kind) { @is_same_as(old self) }
 
   edit learned = @profiles.get_or_insert_by(kind, () => Profile(@levels.size, @options))
   learned.is_marked = true
@@ -390,9 +391,21 @@ internal spec fn Chooser.is_marked(self, kind: Str) -> Bool {
   @profiles.get(kind) is some(learned) and learned.is_marked
 }
 
+// A kind that hasn't been seen is treated like one of which nothing is known.
+spec fn Chooser.profile_of(self, kind: Str) -> Profile {
+  @profiles.get(kind) else Profile(@levels.size, @options)
+}
+
+// Whether two choosers know just the same, and have the same marks.
+internal spec fn Chooser.is_same_as(self, other: Chooser<Level>) -> Bool {
+  identical(self, Chooser { ..other, profiles: @profiles })
+    and every kind: Text { identical(@profile_of(kind), other.profile_of(kind)) }
+}
+
 // Whether this is `before` with one kind's mark on or off, and with nothing else changed.
 spec fn Chooser.has_set_mark(self, before: Chooser<Level>, kind: Str, is_on: Bool) -> Bool {
   @is_marked(kind) == is_on
+    and identical(@profile_of(kind).levels, before.profile_of(kind).levels)
     and identical(self, Chooser { ..before, profiles: @profiles })
     and every other: Text {
       other == kind or identical(@profiles.get(other), before.profiles.get(other))

@@ -106,6 +106,15 @@ fn Pair.change_mark(edit self) {
   }
 }
 
+// The model isn't told, since no answer may change.
+fn Pair.mark_briefly(edit self) {
+  for kind in kinds {
+    if @model.marked.has(kind) { continue }
+    @chooser.mark_compressed(kind)
+    @chooser.unmark_compressed(kind)
+  }
+}
+
 test "every answer is the plain model's, for blocks from a byte to many gigabytes" (seed: u32) {
   var rng = random.new(seed)
 
@@ -138,6 +147,7 @@ test "every answer is the plain model's, for blocks from a byte to many gigabyte
     for _ in 0..100 {
       if is_pool and pair.rng.below(10) == 0 { pair.change_workers() }
       if has_marks and pair.rng.below(10) == 0 { pair.change_mark() }
+      if has_marks and pair.rng.below(4) == 0 { pair.mark_briefly() }
       match pair.rng.below(10) {
         0..=2 => pair.choose()
         3..=6 => pair.report()
