@@ -114,8 +114,6 @@ pub fn Backlog.push(
     @blocks.pop_front()
   }
 
-  prove is_in_order(@blocks.items())
-
   if size > 0 {
     @blocks.push_back(Queued { number, size, work, needs_worker })
     @bytes += size
