@@ -86,7 +86,7 @@ pub spec fn Findings.has_added(
   took: Duration,
   least: Int,
 ) -> Bool {
-  @meter.has_added(before.meter, input, output, took)
+  @meter.has_added(before.meter, input, output, took, :by_share)
     and @newest == max(before.newest, number)
     and @meter.is_measured() == (input > 0 or before.meter.is_measured())
     and if shrank(input, output, least) {

@@ -12,12 +12,16 @@ pub type Meter {
 // The sums settle at about this many samples.
 const memory = 8.0
 
+// Sums that fade by share remember large samples through many smaller ones. Those that fade
+// promptly only do that through tiny ones, so they suit what's shared by blocks of every size.
+pub type Fading = by_share | promptly
+
 pub fn Meter.new() -> Meter { Meter {} }
 
 pub fn Meter.add(edit self, input: Size, output: Size, took: Duration) {
   require took >= 0s
 
-  claim @has_added(old self, input, output, took)
+  claim @has_added(old self, input, output, took, :by_share)
   claim @is_measured() == (input > 0 or (old self).is_measured())
 
   kept = @share_kept(input, took)
@@ -69,16 +73,17 @@ pub fn Meter.ratio(self) -> F64 {
 }
 
 // Whether this is `before` with one more sample, which counts in full while all the sums fade
-// alike.
+// alike. If they fade promptly, one of 256 bytes or more takes an eighth off, whatever they hold.
 pub spec fn Meter.has_added(
   self,
   before: Meter,
   input: Size,
   output: Size,
   took: Duration,
+  fading: Fading,
 ) -> Bool {
   if took < 0s { return false }
-  kept = before.share_kept(input, took)
+  kept = if fading is :promptly and input >= 256 { 0.875 } else { before.share_kept(input, took) }
   identical(@input, before.input * kept + F64(input))
     and identical(@output, before.output * kept + F64(output))
     and identical(@micros, before.micros * kept + F64(took.micros()))

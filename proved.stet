@@ -2,7 +2,7 @@
 // just what its user gave it and got back. The package's users can't import this file.
 
 import ./findings { Findings, shrank }
-import ./meter { Meter }
+import ./meter { Fading, Meter }
 import ./pipeline { elapsed }
 import ./schedule { Schedule }
 import ./shrinkorsend { Choice, Chooser, Count, Options, Prediction, Queues, Waits, Workers }
@@ -365,7 +365,7 @@ pub fn compress_time_follows_trial(
   prove if is_newest {
     identical(sums.input, F64(input)) and identical(sums.micros, F64(micros))
   } by {
-    first_sample_is_exact(sums, input, output, micros)
+    first_sample_is_exact(sums, input, output, micros, :by_share)
   }
 
   proof scaling_is_close(micros, size, input)
@@ -392,7 +392,7 @@ pub fn link_times_follow_send(
 
   var chooser = Chooser<Int>.new(levels)
   chooser.record_send(sent, micros * 1us)
-  proof first_sample_is_exact(chooser.link_meter(), sent, sent, micros)
+  proof first_sample_is_exact(chooser.link_meter(), sent, sent, micros, :promptly)
   proof scaling_is_close(micros, size, sent)
   proof pipeline.link_queue_alone(chooser.link_meter(), size)
   (chooser.waits(Queues { link: size }), chooser.predict(kind, size, Queues {}, none))
@@ -403,8 +403,14 @@ spec fn is_scaled(time: Duration, micros: Int, size: Int, measured: Int) -> Bool
   (time.micros() * measured - micros * size).abs() <= measured
 }
 
-proof fn first_sample_is_exact(sums: Meter, input: Modest, output: Size, micros: Modest) {
-  require sums.has_added(Meter(), input, output, micros * 1us)
+proof fn first_sample_is_exact(
+  sums: Meter,
+  input: Modest,
+  output: Size,
+  micros: Modest,
+  fading: Fading,
+) {
+  require sums.has_added(Meter(), input, output, micros * 1us, fading)
   claim identical(sums.input, F64(input)) and identical(sums.micros, F64(micros))
 }
 

@@ -261,7 +261,7 @@ pub fn Chooser.record_block(edit self, choice: Choice<Level>, output: Size, took
 
   // Every block counts toward the bottleneck, even one that was passed through.
   claim if succeeds {
-    @processor.has_added(old @processor, choice.size, output, took)
+    @processor.has_added(old @processor, choice.size, output, took, :promptly)
   }
 
   // The report adds to what's known of its kind and level. A trial's replaces that, unless a later
@@ -302,7 +302,7 @@ pub fn Chooser.record_block(edit self, choice: Choice<Level>, output: Size, took
 pub fn Chooser.record_send(edit self, bytes: Size, took: Duration) fails Problem {
   claim fails == (took < 0s)
   claim if fails { identical(self, old self) }
-  claim if succeeds { @link.has_added(old @link, bytes, bytes, took) }
+  claim if succeeds { @link.has_added(old @link, bytes, bytes, took, :promptly) }
 
   if took < 0s { fail :negative_time }
   @link.add(bytes, bytes, took)

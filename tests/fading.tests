@@ -1,5 +1,5 @@
 // How soon the link's speed and the bottleneck follow a change.
-import shrinkorsend { Chooser, Queues }
+import shrinkorsend { Bottleneck, Chooser, Queues }
 import ./helpers { block, idle }
 
 test "after a large, slow send, those of 256 bytes or more soon show the link's new speed" {
@@ -35,4 +35,36 @@ test "one slow send doesn't keep a slow level in use, though its outputs are sma
   }
 
   expect time < 15s
+}
+
+type Sizable = Int where 256 <= it <= 1 << 40
+
+// After this many reports, the weight of earlier ones is under a part in 10^34.
+const plenty = 600
+
+test "whatever was sent before, steady sends end up showing just their own speed" (
+  earlier: List<(Size, Duration)>,
+  bytes: Sizable,
+  micros: u32,
+) {
+  var chooser = Chooser<Text>.new(["fast"])
+  for (sent, took) in earlier { chooser.record_send(sent, took.abs()) }
+  for _ in 0..plenty { chooser.record_send(bytes, micros * 1us) }
+  expect chooser.waits(Queues { link: bytes }).link == micros * 1us
+}
+
+test "whatever block came before, steady ones end up naming their own bottleneck" (
+  earlier: (Size, Size, Duration),
+  size: Sizable,
+) {
+  (took, side) =
+    each((5ms, Bottleneck.link), (10ms, Bottleneck.balanced), (20ms, Bottleneck.processor))
+  var chooser = Chooser<Text>.new(["fast"])
+  chooser.record_send(size, 10ms)
+  chooser.record_block(chooser.choose("video", earlier.0, idle), earlier.1, earlier.2.abs())
+  for _ in 0..plenty {
+    chooser.record_block(chooser.choose("logs", size, idle), size, took)
+  }
+
+  expect chooser.bottleneck() == side
 }
