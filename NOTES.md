@@ -24,6 +24,7 @@
 18. A marked kind counts as incompressible. Its blocks are passed through with that reason, and it gets no trials.
 19. A mark changes no total, and nothing that's known of another kind or of the link.
 20. Marking an unmarked kind and taking the mark straight off again changes no answer.
+21. However large or slow earlier sends were, each send of 256 bytes or more takes an eighth off their weight.
 
 ## Other rules
 - Until the link has been measured, it's taken to be instant, so only trials are compressed.

@@ -16,15 +16,19 @@ const memory = 8.0
 // promptly only do that through tiny ones, so they suit what's shared by blocks of every size.
 pub type Fading = by_share | promptly
 
+// A sample with less input than this is tiny, and fades any sums by its share.
+const least_prompt_sample = 256
+
 pub fn Meter.new() -> Meter { Meter {} }
 
-pub fn Meter.add(edit self, input: Size, output: Size, took: Duration) {
+pub fn Meter.add(edit self, input: Size, output: Size, took: Duration, fading: Fading = :by_share) {
   require took >= 0s
 
-  claim @has_added(old self, input, output, took, :by_share)
+  claim @has_added(old self, input, output, took, fading)
   claim @is_measured() == (input > 0 or (old self).is_measured())
 
-  kept = @share_kept(input, took)
+  is_prompt = fading is :promptly and input >= least_prompt_sample
+  kept = if is_prompt { 1.0 - 1.0 / memory } else { @share_kept(input, took) }
   @input = fade(@input, kept, input)
   @output = fade(@output, kept, output)
   @micros = fade(@micros, kept, took.micros())

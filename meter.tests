@@ -50,10 +50,13 @@ test "a stall counts as time, and a long one leaves the speed finite" {
   expect meter.micros_per_byte() == 10_000.0
 }
 
-test "estimates are always finite and never negative" (samples: List<(Size, Size, Duration)>) {
+test "estimates are always finite and never negative" (
+  samples: List<(Size, Size, Duration)>,
+  fading: Fading,
+) {
   var meter = Meter()
   for (input, output, took) in samples {
-    meter.add(input, output, took.abs())
+    meter.add(input, output, took.abs(), fading)
     for estimate in [meter.micros_per_byte(), meter.ratio()] {
       expect estimate.is_finite() and estimate >= 0.0
     }

@@ -288,7 +288,7 @@ pub fn Chooser.record_block(edit self, choice: Choice<Level>, output: Size, took
   output_bytes = @totals.output_bytes.checked_add(output) else fail :total_too_large
 
   @totals = Totals { input_bytes, output_bytes }
-  @processor.add(choice.size, output, took)
+  @processor.add(choice.size, output, took, :promptly)
   @backlog.finish(choice.number, output)
   if effort > 0 {
     decision = Decision { effort, reason: choice.reason }
@@ -305,7 +305,7 @@ pub fn Chooser.record_send(edit self, bytes: Size, took: Duration) fails Problem
   claim if succeeds { @link.has_added(old @link, bytes, bytes, took, :promptly) }
 
   if took < 0s { fail :negative_time }
-  @link.add(bytes, bytes, took)
+  @link.add(bytes, bytes, took, :promptly)
 }
 
 // Predicts how long from now a worker and the link will next be free.

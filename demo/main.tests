@@ -7,10 +7,10 @@ test "effort falls as the link speeds up, and video is passed through" {
   expect stdout.out.utf8_lossy().lines() == [
     "       kind  link kB/s     passed       fast     middle       best bottleneck",
     "       logs        200          0          6          6        488       link",
-    "       logs     10,000          0          5        459         36   balanced",
-    "       logs    100,000          0        402         98          0   balanced",
-    "       logs  2,000,000        476         23          1          0       link",
+    "       logs     10,000          0          5        460         35  processor",
+    "       logs    100,000          0        404         96          0   balanced",
+    "       logs  2,000,000        475         25          0          0       link",
     "      video     10,000        486          6          6          2       link",
-    "Saved 241,779,720 of 625,000,000 bytes.",
+    "Saved 241,772,220 of 625,000,000 bytes.",
   ]
 }

@@ -25,13 +25,15 @@ pub data Model {
 
 data Estimate { per_byte: Price, saves_enough: Bool }
 
-fn Model.estimate(self, samples: [Sample]) -> Estimate? {
+// The link's samples and the recent blocks are shared by all kinds.
+fn Model.estimate(self, samples: [Sample], is_shared: Bool = false) -> Estimate? {
   var input = 0.0, output = 0.0, micros = 0.0, margin = 0.0
   for sample in samples {
     var share = 0.0
     if sample.input > 0 and input > 0.0 { share = F64(sample.input) / input }
     if sample.input > 0 and micros > 0.0 { share = max(share, F64(sample.micros) / micros) }
-    kept = max(1.0 - 2.0 * share, 7.0 / 8.0)
+    var kept = max(1.0 - 2.0 * share, 7.0 / 8.0)
+    if is_shared and sample.input >= 256 { kept = 7.0 / 8.0 }
     input = input * kept + F64(sample.input)
     output = output * kept + F64(sample.output)
     micros = micros * kept + F64(sample.micros)
@@ -81,9 +83,11 @@ fn Model.micros_before_sudden(self, kind: Str, level: Int) -> F64? {
   none
 }
 
-fn Model.recent(self) -> Price? { @estimate(@reports.map(report => report.sample))?.per_byte }
+fn Model.recent(self) -> Price? {
+  @estimate(@reports.map(report => report.sample), is_shared: true)?.per_byte
+}
 
-fn Model.link_micros(self) -> F64? { @estimate(@sends)?.per_byte.micros }
+fn Model.link_micros(self) -> F64? { @estimate(@sends, is_shared: true)?.per_byte.micros }
 
 fn Price.times(self, size: Size) -> Price {
   Price { micros: @micros * F64(size), output: @output * F64(size) }
