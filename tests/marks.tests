@@ -19,7 +19,7 @@ fn run(edit chooser: Chooser<Text>, kind: Str, count: Size) -> List<Choice<Text>
   choices
 }
 
-fn describe(choices: [Choice<Text>]) -> Text {
+pub fn describe(choices: [Choice<Text>]) -> Text {
   choices.map(choice => "{choice.level else "passed"} {choice.reason}").join(", ")
 }
 

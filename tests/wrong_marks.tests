@@ -1,0 +1,53 @@
+// Marks on kinds that are reported to shrink.
+import shrinkorsend { Choice, Chooser }
+import ./helpers { idle }
+import ./marks { describe }
+
+// On a link of 1 MB/s, "logs" is marked just before or just after its first trial is reported.
+fn marked_at_first_trial(levels: List<Text>, output: Size) -> Chooser<Text> {
+  var chooser = Chooser<Text>.new(levels)
+  chooser.record_send(1_000_000, 1s)
+  trial = chooser.choose("logs", 10_000, idle)
+  is_marked_first = each(true, false)
+  if is_marked_first { chooser.mark_compressed("logs") }
+  chooser.record_block(trial, output, 100us)
+  if not is_marked_first { chooser.mark_compressed("logs") }
+  chooser
+}
+
+// Runs blocks of 10,000 bytes, of which a level leaves `left`.
+fn run(edit chooser: Chooser<Text>, count: Size, left: Size) -> List<Choice<Text>> {
+  var choices = List<Choice<Text>>()
+  for _ in 0..count {
+    choice = chooser.choose("logs", 10_000, idle)
+    (output, took) = if choice.level is none { (10_000, 0s) } else { (left, 100us) }
+    chooser.record_block(choice, output, took)
+    chooser.record_send(output, output * 1us)
+    choices.push(choice)
+  }
+
+  choices
+}
+
+test "a mark gives way while a level saves enough, and holds again once none does" {
+  var chooser = marked_at_first_trial(["fast"], 2000)
+  expect not chooser.is_incompressible("logs")
+  expect chooser.predict("logs", 10_000, idle, "fast")?.delivery == 2100us
+  for choice in run(edit chooser, 1000, 10_000) {
+    expect describe([choice])
+      == if choice.number <= 15 { "fast earliest" } else { "passed incompressible" }
+  }
+
+  expect chooser.is_incompressible("logs")
+}
+
+test "the least saving that counts is enough to give the other levels their trials" {
+  (output, is_incompressible, next) = each(
+    (9800, false, "middle trial, best trial"),
+    (9801, true, "passed incompressible, passed incompressible"),
+  )
+
+  var chooser = marked_at_first_trial(["fast", "middle", "best"], output)
+  expect chooser.is_incompressible("logs") == is_incompressible
+  expect describe(List.filled_by(2, _ => chooser.choose("logs", 10_000, idle))) == next
+}
