@@ -200,6 +200,13 @@ pub fn verdict_follows_reports(
     result.is_incompressible
   }
 
+  // Marked or not, no kind loses the savings that all of a level's blocks have shown.
+  claim if succeeds and result.is_incompressible {
+    every level in levels {
+      not evidence(result.reports, kind, level, least).is_all_in_favor()
+    }
+  }
+
   claim if succeeds and result.is_incompressible and not result.is_marked {
     every level in levels {
       evidence(result.reports, kind, level, least).is_partly_against()
@@ -264,6 +271,8 @@ spec fn evidence(reports: [Report], kind: Str, level: Int, least: Int) -> Eviden
 
 spec fn Evidence.is_all_against(self) -> Bool { @any_had_bytes and not @any_shrank }
 
+spec fn Evidence.is_all_in_favor(self) -> Bool { @any_had_bytes and @all_shrank }
+
 spec fn Evidence.is_partly_against(self) -> Bool { @any_had_bytes and not @all_shrank }
 
 spec fn Evidence.agrees_with(self, found: Findings) -> Bool {
@@ -309,6 +318,23 @@ pub fn changing_workers_back(edit chooser: Chooser<Int>, meanwhile: Workers) {
   workers = chooser.workers
   chooser.set_workers(meanwhile)
   chooser.set_workers(workers)
+}
+
+// Whichever kind's mark is put on or taken off, every prediction stays as it was.
+pub fn marks_change_no_prediction(
+  edit chooser: Chooser<Int>,
+  marked: Text,
+  is_on: Bool,
+  kind: Text,
+  size: Size,
+  queues: Queues,
+  level: Int?,
+) {
+  claim chooser.waits(queues) == (old chooser).waits(queues)
+  claim chooser.predict(kind, size, queues, level)
+    == (old chooser).predict(kind, size, queues, level)
+
+  if is_on { chooser.mark_compressed(marked) } else { chooser.unmark_compressed(marked) }
 }
 
 // If the kind had no mark, all that the chooser knows is as it was, and so are its answers. That
