@@ -1,8 +1,5 @@
 # Notes
 
-## Open questions
-- Should a mark win over reports that show the kind shrinking? For now it does, since a marked kind "counts as incompressible", "whether or not the chooser has seen that kind". So rule 7 only covers unmarked kinds, and a wrong mark costs the kind's savings until it's taken off.
-
 ## Rules that must always hold
 1. With any number of workers, outside trials, no other level is predicted to deliver my block sooner than the chosen one.
 2. If two levels would deliver it at the same time, I get the one with less effort. Passing through is the least.
@@ -10,7 +7,7 @@
 4. Trials don't crowd out my real work, and neither a large block nor any report stops them for good.
 5. The bytes reported as saved are exactly my input bytes minus my output bytes, even if that's negative.
 6. A report that's refused changes nothing, and finishes no block.
-7. An unmarked kind isn't called incompressible while all of some level's blocks save `min_savings_percent`, even if they save exactly that. It is once every level is measured and none of their blocks do.
+7. No kind, marked or not, is called incompressible while all of some level's blocks save `min_savings_percent`, even if they save exactly that. It is once every level is measured and none of their blocks do.
 8. A report about one kind or level doesn't change what's known of another.
 9. Every block that I report counts toward the bottleneck, even one that was passed through.
 10. In whatever order I report blocks, an earlier one's report never erases a later one's.
@@ -21,8 +18,8 @@
 15. An accepted report finishes the queued block that has its choice's number, and no other. That block needs no more processor time, and its output is the size last reported.
 16. When a retest is due doesn't depend on the number of workers.
 17. A report is never sudden if its level was known to take no time at all.
-18. A marked kind counts as incompressible. Its blocks are passed through with that reason, and it gets no trials.
-19. A mark changes no total, and nothing that's known of another kind or of the link.
+18. A mark holds whenever no level is known to save enough on its kind. The kind then counts as incompressible, its blocks are passed through with that reason, and it gets no trials. At other times its verdict, choices and trials are those of an unmarked kind.
+19. Putting a mark on or taking it off changes no prediction, no total, and nothing that's known of another kind or of the link.
 20. Marking an unmarked kind and taking the mark straight off again changes no answer.
 21. However large or slow earlier sends were, each send of 256 bytes or more takes an eighth off their weight.
 
@@ -33,9 +30,7 @@
 - Only its number says which block a report finishes. Its kind, size and level needn't match.
 - A saving under `min_savings_percent` is predicted as none, so that passing an incompressible kind through is also its earliest delivery.
 - A level that makes a kind larger is predicted to leave it the same size.
-- While a kind is marked, its measured levels are predicted to save nothing, which keeps rule 1. Their reports are still learned from, and their savings are predicted again once the mark is off.
-- Under a mark, a retest falls due by the usual schedule, with n worked out as if no level saved anything.
-- A retest that falls due under a mark is owed until it's made, even if a large block or a change of speed would since have put it off. It comes with the next block that isn't empty once the mark is off, unless that block is too large for rule 11. If such a block goes to that level on its merits, that puts the retest off like any other use.
+- While a mark holds, a retest falls due by the usual schedule. It's then owed until it's made, even if a large block or a change of speed would since have put it off. It comes with the next block that isn't empty once the mark is off or gives way, unless that block is too large for rule 11. If such a block goes to that level on its merits, that puts the retest off like any other use.
 - An empty block is passed through, and is never a trial. It's never queued either, since a length in bytes can't cover it, so any output that's reported for it adds to no wait.
 - A level's largest block since its last trial can be one that went to any level, itself included. Only its next trial forgets it.
 - A wait of 2^63 - 1 bytes or more never ends, since the count stops there.

@@ -37,9 +37,14 @@ pub fn Profile.new(level_count: Size, options: Options) -> Profile {
   Profile { levels: List.filled(level_count, Level {}), options }
 }
 
-// It's marked, or every level has been measured and none of them saves enough to count.
+// A mark gives way for as long as some level is known to save enough.
+fn Profile.mark_holds(self) -> Bool {
+  @is_marked and not @levels.any(level => level.findings.saves_enough())
+}
+
+// Its mark holds, or every level has been measured and none of them saves enough to count.
 pub fn Profile.is_incompressible(self) -> Bool {
-  @is_marked or @levels.all(level => level.findings.saves_too_little())
+  @mark_holds() or @levels.all(level => level.findings.saves_too_little())
 }
 
 // Returns none for a level that hasn't been measured on this kind.
@@ -52,7 +57,7 @@ pub fn Profile.work(self, effort: Size, size: Size) -> Work? {
   work = Work.measured_by(found.meter, size)
 
   // This is why passing an incompressible kind through is also the earliest way to deliver it.
-  if found.saves_enough() and not @is_marked { work } else { Work { ..work, output: F64(size) } }
+  if found.saves_enough() { work } else { Work { ..work, output: F64(size) } }
 }
 
 pub fn Profile.predict(self, effort: Size, size: Size, waits: Waits, link: Meter) -> Prediction? {
@@ -64,7 +69,7 @@ pub fn Profile.decide(self, size: Size, waits: Waits, link: Meter) -> Decision {
   claim if result.reason is not :trial { @is_earliest(result.effort, size, waits, link) }
   claim if result.reason is :trial { @may_try(result.effort, size) }
   claim every at, level in @levels {
-    if not @is_marked and level.schedule.is_overdue(size, @least_gap()) {
+    if not @mark_holds() and level.schedule.is_overdue(size, @least_gap()) {
       result.reason is :trial and result.effort <= at + 1
     }
   }
@@ -104,12 +109,12 @@ fn Profile.trial_gap(self) -> Count { @options.retest_interval.saturating_mul(@l
 fn Profile.due_trial(self, size: Size, link: Meter) -> Size? {
   claim if result is some(effort) { @may_try(effort, size) }
   claim every at, level in @levels {
-    if not @is_marked and level.schedule.is_overdue(size, @least_gap()) {
+    if not @mark_holds() and level.schedule.is_overdue(size, @least_gap()) {
       result is some(effort) and effort <= at + 1
     }
   }
 
-  if @is_marked { return none }
+  if @mark_holds() { return none }
   for at in 0..@levels.size {
     if @is_due(at, size, link) { return at + 1 }
   }
@@ -163,11 +168,14 @@ fn Profile.slowdown(self, effort: Size, link: Meter) -> Int {
 pub fn Profile.note_decision(edit self, decision: Decision, size: Size, link: Meter) {
   claim @options == old @options and @levels.size == old @levels.size
   claim @is_marked == old @is_marked
-  claim every at, before in old @levels { @has_noted(before, at, decision, size) }
+  claim every at, before in old @levels {
+    @has_noted(before, at, decision, size, (old self).mark_holds())
+  }
 
   gap = @trial_gap()
+  mark_holds = @mark_holds()
   for at in 0..@levels.size {
-    is_held_back = @is_marked and @is_due(at, size, link)
+    is_held_back = mark_holds and @is_due(at, size, link)
     edit timetable = @levels[at].schedule
     if is_held_back { timetable.is_owed = true }
     if at + 1 != decision.effort {
@@ -219,12 +227,19 @@ pub spec fn Profile.level_count(self) -> Int { @levels.size }
 spec fn Profile.least_gap(self) -> Int { @options.retest_interval * @levels.size }
 
 spec fn Profile.may_try(self, effort: Int, size: Int) -> Bool {
-  not @is_marked
+  not @mark_holds()
     and 1 <= effort <= @levels.size
     and @levels[effort - 1].schedule.allows_trial(size, @least_gap())
 }
 
-spec fn Profile.has_noted(self, before: Level, at: Int, decision: Decision, size: Int) -> Bool {
+spec fn Profile.has_noted(
+  self,
+  before: Level,
+  at: Int,
+  decision: Decision,
+  size: Int,
+  mark_holds: Bool,
+) -> Bool {
   level = @levels.get(at) else return false
   is_trial = decision.reason is :trial
   identical(level.findings, before.findings)
@@ -233,7 +248,7 @@ spec fn Profile.has_noted(self, before: Level, at: Int, decision: Decision, size
       size,
       at + 1 == decision.effort,
       is_trial,
-      @is_marked,
+      mark_holds,
       @least_gap(),
     )
 }

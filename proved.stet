@@ -16,11 +16,11 @@ pub type Call =
   | mark_compressed(Text)
   | unmark_compressed(Text)
 
-// A choice, and whether the calls before it had left its kind marked.
-pub data Chosen { choice: Choice<Int>, is_marked: Bool }
+// A choice, and whether its kind was both marked and called incompressible just before it.
+pub data Chosen { choice: Choice<Int>, mark_holds: Bool }
 
-// Trials neither crowd out real work nor stop for good, except under a mark. This holds for any
-// `kind` and `level`.
+// Trials neither crowd out real work nor stop for good, except while a mark holds. This is so for
+// any `kind` and `level`.
 pub fn trials_keep_pace(
   levels: List<Int>,
   options: Options,
@@ -45,8 +45,8 @@ pub fn trials_keep_pace(
       :choose(name, size, queues) => {
         spec seen = tally(choices, kind, level)
         spec before = chooser.schedule(kind, level)
-        choice = chooser.choose(name, size, queues)
-        chosen = Chosen { choice, is_marked: marks.has(name) }
+        mark_holds = marks.has(name) and chooser.is_incompressible(name)
+        chosen = Chosen { choice: chooser.choose(name, size, queues), mark_holds }
         spec after = chooser.schedule(kind, level)
         prove if name == kind { seen.after(chosen, level).agrees_with(after, gap) } by {
           still_agrees(seen, chosen, level, before, after, gap)
@@ -103,7 +103,7 @@ spec fn Tally.after(self, chosen: Chosen, level: Int) -> Tally {
     ..self,
     all_bytes: @all_bytes + size,
     largest: max(@largest, size),
-    missed_a_chance: size > 0 and not is_trial and not chosen.is_marked,
+    missed_a_chance: size > 0 and not is_trial and not chosen.mark_holds,
   }
 
   if choice.level != level { return Tally { ..next, skipped: @skipped + size } }
@@ -162,14 +162,14 @@ proof fn still_agrees(
     choice.size,
     choice.level == level,
     choice.reason is :trial,
-    chosen.is_marked,
+    chosen.mark_holds,
     gap,
   )
   require if choice.reason is :trial and choice.level == level {
     before.allows_trial(choice.size, gap)
   }
 
-  require if not chosen.is_marked and before.is_overdue(choice.size, gap) {
+  require if not chosen.mark_holds and before.is_overdue(choice.size, gap) {
     choice.reason is :trial
   }
 
@@ -193,7 +193,12 @@ pub fn verdict_follows_reports(
 ) -> Verdict {
   spec least = options.min_savings_percent
 
-  claim if succeeds and result.is_marked { result.is_incompressible }
+  claim if succeeds
+      and result.is_marked
+      and every level in levels { not evidence(result.reports, kind, level, least).any_shrank } {
+    result.is_incompressible
+  }
+
   claim if succeeds and every level in levels {
     evidence(result.reports, kind, level, least).is_all_against()
   } {

@@ -16,7 +16,7 @@ pub type Schedule {
   pub readonly bytes_since: Count = 0,
   // The size of the largest block since then, whichever level it went to.
   pub readonly largest_since: Size = 0,
-  // The next trial fell due while the kind was marked, so only the block that it would fall on can
+  // The next trial fell due while the kind's mark held, so only the block that it would fall on can
   // be too large for it.
   pub is_owed: Bool = false,
 }
@@ -73,7 +73,7 @@ pub spec fn Schedule.has_counted(
   size: Int,
   is_ours: Bool,
   is_trial: Bool,
-  is_marked: Bool,
+  mark_holds: Bool,
   gap: Int,
 ) -> Bool {
   if is_ours and is_trial {
@@ -85,8 +85,8 @@ pub spec fn Schedule.has_counted(
     and @bytes_since == min(max(count, 0), Int.max_value())
     and @largest_since == max(before.largest_since, size)
     and if @is_owed {
-      before.is_owed or (is_marked and before.allows_trial(size, gap))
+      before.is_owed or (mark_holds and before.allows_trial(size, gap))
     } else {
-      not before.is_owed and not (is_marked and before.is_overdue(size, gap))
+      not before.is_owed and not (mark_holds and before.is_overdue(size, gap))
     }
 }

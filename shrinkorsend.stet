@@ -154,8 +154,8 @@ pub fn Chooser.set_workers(edit self, workers: Workers) {
   @workers = workers
 }
 
-// Says that a kind is already compressed. Until the mark is taken off, it counts as incompressible
-// whatever was reported, and gets no trials. Blocks that have had their choice keep it.
+// Says that a kind is already compressed. It then counts as incompressible and gets no trials,
+// except while some level is known to save enough on it. Blocks that have had their choice keep it.
 pub fn Chooser.mark_compressed(edit self, kind: Str) {
   claim @has_set_mark(old self, kind, true)
   claim if (old self).is_marked(kind) { @is_same_as(old self) }
@@ -186,10 +186,10 @@ pub fn Chooser.choose(edit self, kind: Str, size: Size, queues: Queues) -> Choic
     (result.reason is :incompressible) == (old self).is_incompressible(kind)
   }
 
-  claim if (old self).is_marked(kind) { result.level is none and result.reason is :incompressible }
+  claim if (old self).mark_holds(kind) { result.level is none and result.reason is :incompressible }
 
   // No trial comes before its interval, and one that's overdue only gives way to less effort, or to
-  // a mark.
+  // a mark that holds.
   claim if result.reason is :trial {
     result.level is some(level)
       and @levels.has(level)
@@ -197,7 +197,7 @@ pub fn Chooser.choose(edit self, kind: Str, size: Size, queues: Queues) -> Choic
   }
 
   claim every at, level in @levels {
-    if not (old self).is_marked(kind)
+    if not (old self).mark_holds(kind)
         and (old self).schedule(kind, level).is_overdue(size, @gap()) {
       result.reason is :trial and result.level is some(tried) and @levels[..at + 1].has(tried)
     }
@@ -210,7 +210,7 @@ pub fn Chooser.choose(edit self, kind: Str, size: Size, queues: Queues) -> Choic
       size,
       result.level == level,
       result.reason is :trial,
-      @is_marked(kind),
+      (old self).mark_holds(kind),
       @gap(),
     )
   }
@@ -316,7 +316,7 @@ pub fn Chooser.waits(self, queues: Queues) -> Waits {
 }
 
 // Predicts how the next block would fare at a level, or passed through if `level` is none. Returns
-// none if that level hasn't been measured on this kind. A marked kind is predicted not to shrink.
+// none if that level hasn't been measured on this kind.
 pub fn Chooser.predict(self, kind: Str, size: Size, queues: Queues, level: Level?) -> Prediction? {
   claim if @expected_work(kind, size, level) is some(work) {
     result == pipeline.predict(work, @waits(queues), @link)
@@ -333,11 +333,11 @@ pub fn Chooser.predict(self, kind: Str, size: Size, queues: Queues, level: Level
   (try @profiles.get(kind)).predict(effort, size, waits, @link)
 }
 
-// Whether this kind is marked, or every level has been measured on it and none saves
-// `min_savings_percent`.
+// Whether no level is known to save `min_savings_percent` on this kind, and either it's marked or
+// every level has been measured on it.
 pub fn Chooser.is_incompressible(self, kind: Str) -> Bool {
   claim result
-    == (@is_marked(kind) or every level in @levels { @found(kind, level).saves_too_little() })
+    == (@mark_holds(kind) or every level in @levels { @found(kind, level).saves_too_little() })
 
   @profiles.get(kind) is some(learned) and learned.is_incompressible()
 }
@@ -391,6 +391,10 @@ internal spec fn Chooser.is_marked(self, kind: Str) -> Bool {
   @profiles.get(kind) is some(learned) and learned.is_marked
 }
 
+internal spec fn Chooser.mark_holds(self, kind: Str) -> Bool {
+  @is_marked(kind) and every level in @levels { not @found(kind, level).saves_enough() }
+}
+
 // A kind that hasn't been seen is treated like one of which nothing is known.
 spec fn Chooser.profile_of(self, kind: Str) -> Profile {
   @profiles.get(kind) else Profile(@levels.size, @options)
@@ -432,10 +436,9 @@ spec fn Chooser.expected_work(self, kind: Str, size: Size, level: Level?) -> Wor
   found = @found(kind, named)
   sums = found.meter
   if not sums.is_measured() { return none }
-  does_shrink = found.saves_enough() and not @is_marked(kind)
   Work {
     compress_micros: F64(size) * (sums.micros / sums.input),
-    output: if does_shrink { F64(size) * (sums.output / sums.input) } else { F64(size) },
+    output: if found.saves_enough() { F64(size) * (sums.output / sums.input) } else { F64(size) },
   }
 }
 

@@ -102,22 +102,19 @@ test "a block that was chosen before the mark is reported as usual" {
 test "a queued block keeps its price, and a marked one queues behind it" {
   var chooser = trained(1s)
   expect chooser.choose("text", block, idle).level == "best"
-  chooser.mark_compressed("text")
+  for kind in ["text", "video"] { chooser.mark_compressed(kind) }
   expect chooser.waits(Queues { processor: block }) == Waits { processor: 100ms, link: 350ms }
-  _ = chooser.choose("text", block, Queues { processor: block })
+  _ = chooser.choose("video", block, Queues { processor: block })
   expect chooser.waits(Queues { processor: 2 * block }) == Waits { processor: 100ms, link: 1350ms }
 }
 
-test "a kind that's known to shrink is predicted not to, for just as long as it's marked" {
+test "a kind that's known to shrink is predicted to, with a mark or without" {
   var chooser = trained(1s)
   chooser.mark_compressed("text")
-  expect chooser.is_incompressible("text")
+  if each(false, true) { chooser.unmark_compressed("text") }
+  expect not chooser.is_incompressible("text")
   expect chooser.predict("text", block, idle, none)?.delivery == 1s
-  expect chooser.predict("text", block, idle, "fast")?.delivery == 1010ms
-  expect chooser.predict("text", block, idle, "best")?.delivery == 1100ms
-  expect describe([run_block(edit chooser, "text", compress_text)]) == "passed incompressible"
-
-  chooser.unmark_compressed("text")
+  expect chooser.predict("text", block, idle, "fast")?.delivery == 510ms
   expect chooser.predict("text", block, idle, "best")?.delivery == 350ms
   expect describe([run_block(edit chooser, "text", compress_text)]) == "best earliest"
 }
@@ -172,5 +169,18 @@ test "a retest that fell due skips a block that would give it more than its shar
 
   var chooser = with_retest_due()
   chooser.unmark_compressed("video")
+  expect describe([size, 10_000].map(next => chooser.choose("video", next, idle))) == reasons
+}
+
+test "a retest that fell due comes once the mark gives way, on a block that isn't too large" {
+  (size, reasons) =
+    each((92_857, "fast trial, passed earliest"), (92_858, "passed earliest, fast trial"))
+
+  var chooser = with_retest_due()
+  chooser.record_block(
+    Choice { kind: "video", size: 10_000, level: "fast", reason: :earliest },
+    2000,
+    100us,
+  )
   expect describe([size, 10_000].map(next => chooser.choose("video", next, idle))) == reasons
 }

@@ -100,7 +100,7 @@ pub fn Model.usual_price(self, size: Size) -> Price { (@recent() else untouched)
 pub fn Model.price(self, kind: Str, size: Size, level: Int?) -> Price? {
   named = level else return untouched.times(size)
   known = try @known(kind, named)
-  output = if known.saves_enough and not @marked.has(kind) { known.per_byte.output } else { 1.0 }
+  output = if known.saves_enough { known.per_byte.output } else { 1.0 }
   Price { micros: known.per_byte.micros, output }.times(size)
 }
 
@@ -147,8 +147,12 @@ pub fn Model.predict(self, kind: Str, size: Size, waits: Waits, level: Int?) -> 
   Prediction { compress_time, send_time, delivery }
 }
 
+fn Model.mark_holds(self, kind: Str) -> Bool {
+  @marked.has(kind) and @levels.all(level => @known(kind, level)?.saves_enough != true)
+}
+
 pub fn Model.is_incompressible(self, kind: Str) -> Bool {
-  @marked.has(kind) or @levels.all(level => @known(kind, level)?.saves_enough == false)
+  @mark_holds(kind) or @levels.all(level => @known(kind, level)?.saves_enough == false)
 }
 
 pub fn Model.bottleneck(self) -> Bottleneck? {
@@ -211,7 +215,7 @@ fn Model.is_due(self, kind: Str, size: Size, at: Size) -> Bool {
 
 pub fn Model.add_choice(edit self, choice: Choice<Int>) {
   for at in 0..@levels.size {
-    if @marked.has(choice.kind) and @is_due(choice.kind, choice.size, at) {
+    if @mark_holds(choice.kind) and @is_due(choice.kind, choice.size, at) {
       @held_back.push((choice.number, at))
     }
   }
@@ -221,7 +225,7 @@ pub fn Model.add_choice(edit self, choice: Choice<Int>) {
 
 pub fn Model.choice(self, kind: Str, size: Size, waits: Waits) -> Choice<Int> {
   number = @choices.size + 1
-  if @marked.has(kind) {
+  if @mark_holds(kind) {
     return Choice { kind, size, level: none, reason: :incompressible, number }
   }
 

@@ -51,3 +51,13 @@ test "the least saving that counts is enough to give the other levels their tria
   expect chooser.is_incompressible("logs") == is_incompressible
   expect describe(List.filled_by(2, _ => chooser.choose("logs", 10_000, idle))) == next
 }
+
+test "while a mark gives way, the kind's choices and retests are those of an unmarked one" {
+  var marked = marked_at_first_trial(["fast", "middle", "best"], 2000)
+  var unmarked = copy marked
+  unmarked.unmark_compressed("logs")
+  choices = run(edit marked, 1000, 2000)
+  expect choices == run(edit unmarked, 1000, 2000)
+  expect choices.all(choice => choice.level is not none)
+  expect choices[2..].any(choice => choice.reason is :trial)
+}
