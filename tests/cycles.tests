@@ -1,5 +1,5 @@
 // Kinds whose blocks repeat in a cycle, which evenly spaced trials could keep in step with.
-import shrinkorsend { Choice, Chooser }
+import shrinkorsend { Choice, Chooser, Options }
 import ./helpers { block, idle }
 import ./one_level { trial_numbers }
 
@@ -33,4 +33,16 @@ test "every fourth trial waits one block longer" {
   var chooser = Chooser<Text>.new(["fast"])
   expect trial_numbers(run(edit chooser, 267, _ => false))
     == [1, 34, 67, 101, 134, 167, 200, 234, 267]
+}
+
+test "whatever the cycle, unlucky first trials don't keep a kind from being compressed" {
+  levels: List<Text> = each(["fast"], ["fast", "best"], ["fast", "middle", "best"])
+  retest_interval = each(1..=32)
+  cycle = each(levels.size + 1..=40)
+
+  // Each level's first trial falls on a block that doesn't shrink.
+  var chooser = Chooser<Text>.new(levels, Options { retest_interval })
+  four_rounds = 4 * (retest_interval * levels.size + 2)
+  choices = run(edit chooser, four_rounds, number => (number - 1) % cycle >= levels.size)
+  expect choices.any(choice => choice.level is not none and choice.reason is :earliest)
 }
