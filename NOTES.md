@@ -30,7 +30,7 @@
 - Only its number says which block a report finishes. Its kind, size and level needn't match.
 - A saving under `min_savings_percent` is predicted as none, so that passing an incompressible kind through is also its earliest delivery.
 - A level that makes a kind larger is predicted to leave it the same size.
-- While a mark holds, a retest falls due by the usual schedule. It's then owed until it's made, even if a large block or a change of speed would since have put it off. It comes with the next block that isn't empty once the mark is off or gives way, unless that block is too large for rule 11. If such a block goes to that level on its merits, that puts the retest off like any other use.
+- While a mark holds, a retest falls due by the usual schedule, a fourth trial's longer wait included. It's then owed until it's made, even if a large block or a change of speed would since have put it off. It comes with the next block that isn't empty once the mark is off or gives way, unless that block is too large for rule 11. If such a block goes to that level on its merits, that puts the retest off like any other use.
 - An empty block is passed through, and is never a trial. It's never queued either, since a length in bytes can't cover it, so any output that's reported for it adds to no wait.
 - A level's largest block since its last trial can be one that went to any level, itself included. Only its next trial forgets it.
 - A wait of 2^63 - 1 bytes or more never ends, since the count stops there.
@@ -38,6 +38,7 @@
 - That retest settles the matter even if a later block at its level was reported first. It then replaces nothing, so the sudden report stays in the level's speed.
 - A report within a part in a trillion of ten times as long isn't sudden, since speeds are rounded.
 - A level is only known to take no time at all if every report in its sums took none. One tick of the clock counts until a trial replaces it, however far it has faded.
+- Only `choose` counts a trial toward every fourth. One that's never reported counts, and a report of one that was built by hand doesn't.
 - If several levels are due for a trial, the one with the least effort goes first.
 - A block that `Queues.processor` only partly covers, even a finished one, is taken to have handed none of its output to the link yet.
 - If `Queues.processor` has more bytes than the earlier choices account for, the extra ones are priced like recent blocks.

@@ -131,7 +131,10 @@ fn Profile.is_due(self, at: Size, size: Size, link: Meter) -> Bool {
   // A slowdown only ever delays a trial, so most blocks needn't work one out.
   timetable = @levels[at].schedule
   if not timetable.is_due(size, @trial_gap()) { return false }
-  timetable.is_owed or timetable.is_due(size, @trial_gap().saturating_mul(@slowdown(at + 1, link)))
+  if timetable.is_owed { return true }
+  slowdown = @slowdown(at + 1, link)
+  extra = if timetable.next_ends_round() and slowdown < max_slowdown { 1 } else { 0 }
+  timetable.is_due(size, @trial_gap().saturating_mul(slowdown).saturating_add(extra))
 }
 
 // How many times longer a block takes at this effort than at the cheapest. Trials are that much

@@ -9,7 +9,13 @@ const least_reliable_trial = 4096
 // A wait goes by no less than the largest block's size divided by this.
 const size_spread = 4
 
+// Evenly spaced trials could all fall on the same part of a cycle in the content. So they come in
+// rounds of this many, and the last of each waits a little longer.
+const trials_per_round = 4
+
 pub type Schedule {
+  // How many of this round's trials have been chosen.
+  pub readonly trials_in_round: Size = 0,
   // The size of the last trial's block, or 0 before the first.
   pub readonly trial_size: Size = 0,
   // The bytes that have gone to other levels since then, less what `note_use` took off.
@@ -33,7 +39,10 @@ pub fn Schedule.is_due(self, size: Size, gap: Count) -> Bool {
   @trial_size < least_reliable_trial or i128(count) * size_spread > i128(gap) * largest
 }
 
+pub fn Schedule.next_ends_round(self) -> Bool { @trials_in_round == trials_per_round - 1 }
+
 pub fn Schedule.note_trial(edit self, size: Size) {
+  @trials_in_round = (@trials_in_round + 1) % trials_per_round
   @trial_size = size
   @bytes_since = 0
   @largest_since = 0
@@ -77,11 +86,16 @@ pub spec fn Schedule.has_counted(
   gap: Int,
 ) -> Bool {
   if is_ours and is_trial {
-    return @trial_size == size and @bytes_since == 0 and @largest_since == 0 and not @is_owed
+    return @trial_size == size
+      and @bytes_since == 0
+      and @largest_since == 0
+      and not @is_owed
+      and @trials_in_round == (before.trials_in_round + 1) % 4
   }
 
   count = if is_ours { before.bytes_since - gap * size } else { before.bytes_since + size }
   @trial_size == before.trial_size
+    and @trials_in_round == before.trials_in_round
     and @bytes_since == min(max(count, 0), Int.max_value())
     and @largest_since == max(before.largest_since, size)
     and if @is_owed {

@@ -189,7 +189,7 @@ fn Model.slowdown(self, kind: Str, at: Size) -> Int {
 
 fn Model.is_due(self, kind: Str, size: Size, at: Size) -> Bool {
   gap = @options.retest_interval * @levels.size
-  var trial_size = 0, gone_by = 0, largest = 0, is_owed = false
+  var trials = 0, trial_size = 0, gone_by = 0, largest = 0, is_owed = false
   for choice in @choices {
     if choice.kind != kind { continue }
     largest = max(largest, choice.size)
@@ -197,6 +197,7 @@ fn Model.is_due(self, kind: Str, size: Size, at: Size) -> Bool {
     if choice.level != @levels[at] {
       gone_by += choice.size
     } else if choice.reason is :trial {
+      trials += 1
       trial_size = choice.size
       gone_by = 0
       largest = 0
@@ -208,7 +209,8 @@ fn Model.is_due(self, kind: Str, size: Size, at: Size) -> Bool {
 
   // Neither speeds nor earlier large blocks put off a trial that has already fallen due.
   if is_owed { largest = 0 }
-  wait = if is_owed { gap } else { gap * @slowdown(kind, at) }
+  n = if is_owed { 1 } else { @slowdown(kind, at) }
+  wait = if (trials + 1) % 4 == 0 and not is_owed and n != 1000 { gap * n + 1 } else { gap * n }
   for_largest = if trial_size < 4096 { 0 } else { wait * max(largest, size) / 4 }
   size > 0 and gone_by + size > max(wait * trial_size, for_largest)
 }

@@ -71,7 +71,7 @@ fn next_retest(edit chooser: Chooser<Text>) -> Choice<Text> {
 test "the speed from before the first sudden report is used until a retest is reported" {
   var chooser = after_one_trial()
   for took in [1s, 100s] { chooser.record_block(use_level(edit chooser), 5000, took) }
-  for _ in 0..3 { expect blocks_before_retest(edit chooser, 10_000) == 320 }
+  for wait in [320, 320, 321] { expect blocks_before_retest(edit chooser, 10_000) == wait }
 }
 
 test "the present speed is used if it has become the quicker" {
@@ -94,7 +94,7 @@ test "neither an earlier trial's late report nor a repeat of the sudden one sett
   chooser.record_block(sudden, 5000, 1s)
   (choice, took) = each((earlier, 950us), (sudden, 1s))
   chooser.record_block(choice, 5000, took)
-  expect blocks_before_retest(edit chooser, 10_000) == 320
+  expect blocks_before_retest(edit chooser, 10_000) == 321  // This is the fourth trial.
 }
 
 test "a retest that's built by hand counts as the latest, and so settles the matter" {

@@ -64,7 +64,7 @@ test "a pool's runs take as long as README.md's table says" {
     (2, 8, "0.93 0.89 1.01 0.72 1.00"),
     (8, 8, "1.01 1.01 1.01 1.00 1.00"),
     (8, 32, "1.01 1.00 0.82 1.00 0.92"),
-    (16, 16, "1.01 1.01 1.00 1.00 1.00"),
+    (16, 16, "1.02 1.01 1.00 1.00 1.00"),
     (16, 64, "1.01 0.95 1.01 0.90 0.77"),
   )
 
