@@ -85,7 +85,9 @@ spec data Tally {
   skipped: Int = 0,
   // The size of the largest block since its latest trial.
   largest: Int = 0,
-  // The latest block wasn't empty or marked, and yet no level was tried on it.
+  // The part of `used` that was in blocks of at least a quarter of the largest until then.
+  used_on_large: Int = 0,
+  // The latest block wasn't empty, no mark held, and yet no level was tried on it.
   missed_a_chance: Bool = false,
 }
 
@@ -107,7 +109,11 @@ spec fn Tally.after(self, chosen: Chosen, level: Int) -> Tally {
   }
 
   if choice.level != level { return Tally { ..next, skipped: @skipped + size } }
-  if not is_trial { return Tally { ..next, used: @used + size } }
+  if not is_trial {
+    large = if 4 * size >= next.largest { size } else { 0 }
+    return Tally { ..next, used: @used + size, used_on_large: @used_on_large + large }
+  }
+
   Tally {
     all_bytes: next.all_bytes,
     last_trial: size,
@@ -126,12 +132,13 @@ spec fn Tally.is_outsized(self, gap: Int) -> Bool {
   @previous_trial >= 4096 and gap * @last_trial > 4 * @last_interval
 }
 
-// A block could have been its trial, and left it over 1000 intervals behind, allowing for its use.
-// The counts stop at the largest Int, so nothing is claimed of a kind that has had more bytes.
+// A block could have been its trial, and left it over 1000 intervals behind, allowing for its use
+// on large blocks. Small ones are no excuse, since they barely change what's known of it. The
+// counts stop at the largest Int, so nothing is claimed of a kind that has had more bytes.
 spec fn Tally.is_neglected(self, gap: Int) -> Bool {
   @missed_a_chance
-    and @skipped - gap * @used > 1000 * gap * @last_trial
-    and (@last_trial < 4096 or 4 * (@skipped - gap * @used) > 1000 * gap * @largest)
+    and @skipped - gap * @used_on_large > 1000 * gap * @last_trial
+    and (@last_trial < 4096 or 4 * (@skipped - gap * @used_on_large) > 1000 * gap * @largest)
     and @all_bytes <= Int.max_value()
 }
 
@@ -140,7 +147,7 @@ spec fn Tally.agrees_with(self, schedule: Schedule, gap: Int) -> Bool {
   schedule.trial_size == @last_trial
     and schedule.largest_since == @largest
     and schedule.bytes_since <= min(@all_bytes - gap * @earlier_trials, @all_bytes)
-    and (schedule.bytes_since >= @skipped - gap * @used or @all_bytes > Int.max_value())
+    and (schedule.bytes_since >= @skipped - gap * @used_on_large or @all_bytes > Int.max_value())
     and schedule.bytes_since <= @used + @skipped
     and not @is_outsized(gap)
     and not @is_neglected(gap)
