@@ -30,9 +30,9 @@
 - Only its number says which block a report finishes. Its kind, size and level needn't match.
 - A saving under `min_savings_percent` is predicted as none, so that passing an incompressible kind through is also its earliest delivery.
 - A level that makes a kind larger is predicted to leave it the same size.
-- While a mark holds, a retest falls due by the usual schedule, a fourth trial's longer wait included. It's then owed until it's made, even if a large block or a change of speed would since have put it off. It comes with the next block that isn't empty once the mark is off or gives way, unless that block is too large for rule 11. If such a block goes to that level on its merits, that puts the retest off like any other use.
+- While a mark holds, a retest falls due by the usual schedule, a fourth trial's longer wait included. It's then owed until it's made, even if a large block or a change of speed would since have put it off. It comes with the next block that isn't empty once the mark is off or gives way, unless that block is too large for rule 11. If such a block goes to that level on its merits, it counts like any other use.
 - An empty block is passed through, and is never a trial. It's never queued either, since a length in bytes can't cover it, so any output that's reported for it adds to no wait.
-- A level's largest block since its last trial can be one that went to any level, itself included. Only its next trial forgets it.
+- A level's largest block since its last trial can be one that went to any level, itself included, but isn't that trial's own block. Only its next trial forgets it. A quarter of it isn't rounded, and decides which uses put a retest off even if that's owed.
 - A wait of 2^63 - 1 bytes or more never ends, since the count stops there.
 - The retest that settles a sudden report is one that was chosen after that block. An earlier trial's late report doesn't, and nor does a repeat of the sudden one.
 - That retest settles the matter even if a later block at its level was reported first. It then replaces nothing, so the sudden report stays in the level's speed.

@@ -6,7 +6,8 @@ pub type Count = Int where it >= 0
 // A smaller trial shows too little to rely on, so large blocks don't put off its retest.
 const least_reliable_trial = 4096
 
-// A wait goes by no less than the largest block's size divided by this.
+// A wait goes by no less than the largest block's size divided by this, and no smaller block puts a
+// trial off.
 const size_spread = 4
 
 // Evenly spaced trials could all fall on the same part of a cycle in the content. So they come in
@@ -49,9 +50,13 @@ pub fn Schedule.note_trial(edit self, size: Size) {
   @is_owed = false
 }
 
-// A level that's chosen on its merits is measured anyway, so each use puts its trial off.
+// A level that's chosen on its merits is measured anyway, so a use puts its trial off. But a block
+// that's much smaller than the largest barely changes what's known, and can't stand in for a trial.
 pub fn Schedule.note_use(edit self, size: Size, gap: Count) {
-  @bytes_since = max(@bytes_since - gap.saturating_mul(size), 0)
+  if size * size_spread >= @largest_since {
+    @bytes_since = max(@bytes_since - gap.saturating_mul(size), 0)
+  }
+
   @largest_since = max(@largest_since, size)
 }
 
@@ -93,7 +98,8 @@ pub spec fn Schedule.has_counted(
       and @trials_in_round == (before.trials_in_round + 1) % 4
   }
 
-  count = if is_ours { before.bytes_since - gap * size } else { before.bytes_since + size }
+  put_off = if 4 * size >= before.largest_since { gap * size } else { 0 }
+  count = if is_ours { before.bytes_since - put_off } else { before.bytes_since + size }
   @trial_size == before.trial_size
     and @trials_in_round == before.trials_in_round
     and @bytes_since == min(max(count, 0), Int.max_value())

@@ -202,7 +202,7 @@ fn Model.is_due(self, kind: Str, size: Size, at: Size) -> Bool {
       gone_by = 0
       largest = 0
       is_owed = false
-    } else {
+    } else if choice.size >= largest.ceil_div(4) {
       gone_by = max(gone_by - gap * choice.size, 0)
     }
   }

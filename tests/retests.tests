@@ -128,12 +128,13 @@ fn pairs_before_retest(size: Size) -> Int? {
 }
 
 test "a level that's only chosen for the odd tiny block is still retested" {
-  expect pairs_before_retest(1000) == 20
+  // The 20th whole block makes up the wait, and the tiny one of the same pair goes past it.
+  expect pairs_before_retest(1000) == 19
 }
 
-test "each use of a level puts its retest off by the interval for that block's size" {
-  expect pairs_before_retest(30_000) == 28  // Each pair counts for 1 - 5 × 2 × 0.03 blocks, of 20.
-  expect pairs_before_retest(100_000) is none  // It gets as many bytes as trials could give it.
+test "a level's use only stands in for its retest from a quarter of the largest block up" {
+  expect pairs_before_retest(each(30_000, 100_000, 249_999)) == 19
+  expect pairs_before_retest(250_000) is none  // It gets more bytes than trials could give it.
 }
 
 type Kind = text | video
