@@ -24,7 +24,6 @@
 21. However large or slow earlier sends were, each send of 256 bytes or more takes an eighth off their weight.
 
 ## Other rules
-- Until the link has been measured, it's taken to be instant, so only trials are compressed.
 - A level that hasn't been measured on a kind has no prediction, and is only chosen for a trial. A trial that's never reported is repeated on the usual schedule.
 - A `Choice` that's built without a `number`, or has one that the chooser hasn't reached, counts as the latest so far, but finishes no block. Numbers stop at 2^63 - 1, which also stands for no number, so no report finishes a block that has it.
 - Only its number says which block a report finishes. Its kind, size and level needn't match.

@@ -74,6 +74,21 @@ test "blocks are passed through while the first trials are still out" {
   expect choices.map(choice => choice.level else "none") == ["fast", "best", "none", "none"]
 }
 
+test "of blocks chosen up front, only trials are compressed until a send and a trial are reported" {
+  has_send = each(false, true)
+  has_trials = each(false, true)
+  var chooser = Chooser<Text>.new(["fast", "best"])
+  if has_send { chooser.record_send(block, 500ms) }
+  if has_trials {
+    for _ in 0..2 { _ = run_block(edit chooser, "text", compress_text) }
+  }
+
+  for at in 0..1000 {
+    choice = chooser.choose("text", block, Queues { processor: at * block })
+    expect (choice.level is not none) == (choice.reason is :trial or (has_send and has_trials))
+  }
+}
+
 test "an empty block is passed through, and isn't spent on a trial" {
   var chooser = trained(1s)
   expect chooser.choose(each("text", "new"), 0, idle).level is none
