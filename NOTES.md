@@ -7,7 +7,7 @@
 4. Trials don't crowd out my real work, and neither a large block nor any report stops them for good.
 5. The bytes reported as saved are exactly my input bytes minus my output bytes, even if that's negative.
 6. A report that's refused changes nothing, and finishes no block.
-7. No kind, marked or not, is called incompressible while all of some level's blocks save `min_savings_percent`, even if they save exactly that. It is once every level is measured and none of their blocks do.
+7. No kind, marked or not, is called incompressible while all of some level's blocks save `min_savings_percent`, even if they save exactly that. A kind is called that once every level is measured and none of their blocks do.
 8. A report about one kind or level doesn't change what's known of another.
 9. Every block that I report counts toward the bottleneck, even one that was passed through.
 10. In whatever order I report blocks, an earlier one's report never erases a later one's.
