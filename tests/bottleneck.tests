@@ -1,4 +1,4 @@
-import shrinkorsend { Bottleneck, Chooser }
+import shrinkorsend { Bottleneck, Chooser, Queues }
 import ./helpers { block, compress_text, idle, run_block, trained }
 
 // The block is halved, and the link takes 100 ms to send that half.
@@ -59,4 +59,13 @@ test "a block that grew needs the link for longer" {
   chooser.record_send(block, 100ms)
   _ = run_block(edit chooser, "video", _ => (2 * block, 100ms))
   expect chooser.bottleneck() == :link
+}
+
+test "a stall only counts once the link has sent something" {
+  var chooser = Chooser<Text>.new(["half"])
+  chooser.record_block(chooser.choose("text", 10_000, idle), 5000, 1ms)
+  chooser.record_send(0, 1s)
+  expect chooser.waits(Queues { link: 1000 }).link == 0s and chooser.bottleneck() is none
+  chooser.record_send(1000, 1ms)
+  expect chooser.waits(Queues { link: 1000 }).link == 876ms and chooser.bottleneck() == :link
 }

@@ -1,4 +1,4 @@
-import shrinkorsend { Choice, Chooser, Prediction, Queues, Waits }
+import shrinkorsend { Choice, Chooser, Prediction, Problem, Queues, Waits }
 import ./helpers { block, compress_text, idle, run_block, trained }
 
 fn level_for(send_time: Duration, queues: Queues) -> Text? {
@@ -115,4 +115,11 @@ test "a bad report is refused, and teaches nothing" {
   expect chooser.record_block(Choice { ..choice, level: "other" }, 1, 1s) fails :unknown_level
   expect chooser.record_send(block, -1us) fails :negative_time
   expect chooser.predict("text", block, idle, "best") == before
+}
+
+test "a report with both an unknown level and a negative time is refused for its level" {
+  var chooser = Chooser<Text>.new(["fast"])
+  choice = Choice { ..chooser.choose("text", 10_000, idle), level: "other" }
+  expect chooser.record_block(choice, 5000, -1us) fails :unknown_level
+  expect "{Problem.unknown_level}" == "that level isn't one of this chooser's"
 }

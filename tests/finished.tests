@@ -1,4 +1,5 @@
-import shrinkorsend { Choice, Queues }
+import shrinkorsend { Choice, Chooser, Queues, Totals, Waits }
+import ./helpers { idle }
 import ./queued { after_first_block, choice_of, eight_queued, size, waits_behind }
 
 test "a finished block needs no more processor time, wherever it is in the queue" {
@@ -67,4 +68,24 @@ test "a refused report finishes no block" {
     8ms,
   ) fails :unknown_level
   expect waits_behind(chooser, 800_000) == (64ms, 65ms)
+}
+
+test "until a block is reported, bytes that no choice accounts for are taken to pass through" {
+  var chooser = Chooser<Text>.new(["half"])
+  chooser.record_send(10_000, 10ms)
+  expect chooser.waits(Queues { processor: 5000, link: 2000 }) == Waits { processor: 0s, link: 7ms }
+}
+
+test "only its number says which block a report finishes" {
+  var chooser = Chooser<Text>.new(["half"])
+  chooser.record_send(10_000, 10ms)
+  chooser.record_block(chooser.choose("text", 10_000, idle), 5000, 1ms)
+  expect chooser.choose("text", 10_000, idle).level == "half"
+  expect waits_behind(chooser, 10_000) == (1ms, 6ms)
+
+  by_hand = Choice<Text> { kind: "video", size: 7, level: none, reason: :earliest, number: 2 }
+  chooser.record_block(by_hand, 3000, 0s)
+  expect waits_behind(chooser, 10_000) == (0s, 3ms)
+  expect chooser.totals == Totals { input_bytes: 10_007, output_bytes: 8000 }
+  expect chooser.predict("text", 10_000, idle, "half")?.delivery == 6ms
 }

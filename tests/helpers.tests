@@ -3,6 +3,9 @@ import shrinkorsend { Choice, Chooser, Options, Queues }
 pub const block = 1_000_000
 pub const idle = Queues {}
 
+// Behind this long a queue for the link, compressing is free.
+pub const busy_link = Queues { link: 100_000_000 }
+
 // "fast" halves a block of text in 10 ms, and "best" quarters it in 100 ms.
 pub fn compress_text(level: Text?) -> (Size, Duration) {
   if level == "fast" {

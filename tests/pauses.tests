@@ -1,6 +1,6 @@
 import random
 import shrinkorsend { Choice, Chooser, Options, Queues }
-import ./helpers { idle }
+import ./helpers { busy_link, idle }
 import ./one_level { after_one_trial, blocks_before_retest, send_blocks, slowly, trial_numbers }
 
 // Blocks of 64 kB take 160 µs to compress, apart from those that take a second.
@@ -95,6 +95,23 @@ test "neither an earlier trial's late report nor a repeat of the sudden one sett
   (choice, took) = each((earlier, 950us), (sudden, 1s))
   chooser.record_block(choice, 5000, took)
   expect blocks_before_retest(edit chooser, 10_000) == 321  // This is the fourth trial.
+}
+
+test "a retest settles the matter even if a later block was reported first, but replaces nothing" {
+  (is_retest_first, compress_time, next) = each((true, 950us, 645), (false, 23_857us, 7973))
+  var chooser = Chooser<Text>.new(["half"])
+  chooser.record_send(10_000, 100us)
+  chooser.record_block(chooser.choose("text", 10_000, idle), 5000, 950us)
+  sudden = chooser.choose("text", 10_000, busy_link)
+  chooser.record_block(sudden, 5000, 100ms)
+  retest = next_retest(edit chooser)
+  later = chooser.choose("text", 10_000, busy_link)
+  expect sudden.level == "half" and retest.number == 323 and later.level == "half"
+
+  in_order = if is_retest_first { [retest, later] } else { [later, retest] }
+  for choice in in_order { chooser.record_block(choice, 5000, 950us) }
+  expect chooser.predict("text", 10_000, idle, "half")?.compress_time == compress_time
+  expect next_retest(edit chooser).number == next
 }
 
 test "a retest that's built by hand counts as the latest, and so settles the matter" {

@@ -106,6 +106,14 @@ test "retests are as many blocks apart, whatever the size of the blocks" {
   }
 }
 
+test "a wait of 2^63 - 2 bytes ends, and a longer one never does" {
+  (retest_interval, retest) = each<(Int, Int?)>((Int.max_value() - 1, 129), (Int.max_value(), none))
+  var chooser = Chooser<Text>.new(["fast"], Options { retest_interval })
+  expect chooser.choose("disk", 1, idle).reason == :trial
+  choices = List.filled_by(200, _ => chooser.choose("disk", 1 << 56, idle))
+  expect choices.first_where(choice => choice.reason is :trial)?.number == retest
+}
+
 test "a trial on a large block isn't repeated until small ones have made up its interval" {
   var chooser = Chooser<Text>.new(["fast"], often)
   chooser.record_block(chooser.choose("video", 100 * block, idle), 100 * block, 100ms)

@@ -31,3 +31,13 @@ test "totals are exact up to the largest Int, and a report that would pass it is
   expect chooser.record_block(choice, output, 1s) fails :total_too_large
   expect chooser.totals.bytes_saved() == 127 * (size - output)
 }
+
+test "a block that grew and is reported twice counts twice, but isn't predicted to grow" {
+  var chooser = Chooser<Text>.new(["fast"])
+  chooser.record_send(10_000, 10ms)
+  choice = chooser.choose("video", 10_000, idle)
+  for _ in 0..2 { chooser.record_block(choice, 12_000, 1ms) }
+  expect chooser.totals.bytes_saved() == -4000 and chooser.is_incompressible("video")
+  prediction = chooser.predict("video", 10_000, idle, "fast")
+  expect prediction?.compress_time == 1ms and prediction?.send_time == 10ms
+}

@@ -1,7 +1,8 @@
 // Marks on kinds that are reported to shrink.
 import shrinkorsend { Choice, Chooser }
-import ./helpers { idle }
+import ./helpers { busy_link, idle }
 import ./marks { describe }
+import ./one_level { blocks_before_retest }
 
 // On a link of 1 MB/s, "logs" is marked just before or just after its first trial is reported.
 fn marked_at_first_trial(levels: List<Text>, output: Size) -> Chooser<Text> {
@@ -60,4 +61,18 @@ test "while a mark gives way, the kind's choices and retests are those of an unm
   expect choices == run(edit unmarked, 1000, 2000)
   expect choices.all(choice => choice.level is not none)
   expect choices[2..].any(choice => choice.reason is :trial)
+}
+
+test "a block that's too large for an owed retest only puts it off by going to that level" {
+  (queues, large, retest) = each((idle, "passed earliest", 68), (busy_link, "fast earliest", 100))
+  var chooser = Chooser<Text>.new(["fast"])
+  chooser.record_send(10_000, 100us)
+  chooser.record_block(chooser.choose("text", 10_000, idle), 10_000, 100us)
+  chooser.mark_compressed("text")
+  for _ in 2..=66 { expect chooser.choose("text", 10_000, idle).level is none }
+
+  by_hand = Choice<Text> { kind: "text", size: 10_000, level: "fast", reason: :earliest }
+  chooser.record_block(by_hand, 2000, 100us)
+  expect describe([chooser.choose("text", 1_000_000, queues)]) == large
+  expect blocks_before_retest(edit chooser, 10_000) == retest - 68
 }
