@@ -1,7 +1,7 @@
 // What the reports say about one level on one kind of content.
 
+import ./count { Count }
 import ./meter { Meter, fade }
-import ./schedule { Count }
 
 pub type Percent = Int where 0 <= it <= 100
 

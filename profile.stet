@@ -1,10 +1,11 @@
 // What has been learned about one kind of content, and the choice that follows from it.
 // An effort of 0 passes a block through, and the user's levels count up from 1.
 
+import ./count { Count }
 import ./findings { Doubt, Findings, Percent }
 import ./meter { Meter }
 import ./pipeline { Prediction, Waits, Work }
-import ./schedule { Count, Schedule }
+import ./schedule { Schedule }
 
 // Without a limit, one freak timing could put a level's next trial off for good.
 const max_slowdown = 1000

@@ -1,6 +1,7 @@
 // Laws about whole runs. Each makes any list of calls on a new Chooser, and claims something of
 // just what its user gave it and got back. The package's users can't import this file.
 
+import ./backlog
 import ./findings { Findings, shrank }
 import ./meter { Fading, Meter }
 import ./pipeline { elapsed }
@@ -312,7 +313,7 @@ pub fn more_workers_never_delay(
     chooser.predict(kind, size, queues, level) is some(after) and after.delivery <= before.delivery
   }
 
-  proof pipeline.waits_are_no_longer(
+  proof backlog.waits_are_no_longer(
     chooser.queue(),
     queues,
     chooser.link_meter(),
@@ -432,7 +433,7 @@ pub fn link_times_follow_send(
   chooser.record_send(sent, micros * 1us)
   proof first_sample_is_exact(chooser.link_meter(), sent, sent, micros, :promptly)
   proof scaling_is_close(micros, size, sent)
-  proof pipeline.link_queue_alone(chooser.link_meter(), size)
+  proof backlog.link_queue_alone(chooser.link_meter(), size)
   (chooser.waits(Queues { link: size }), chooser.predict(kind, size, Queues {}, none))
 }
 

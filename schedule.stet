@@ -1,7 +1,7 @@
 // Says when one level is due for a trial on one kind. It counts bytes and not blocks, so a trial
 // that fell on a tiny block, and showed little, is soon followed by another.
 
-pub type Count = Int where it >= 0
+import ./count { Count }
 
 // A smaller trial shows too little to rely on, so large blocks don't put off its retest.
 const least_reliable_trial = 4096

@@ -7,9 +7,12 @@ pub module
 
 must not panic
 
+import ./backlog { Backlog }
+import ./bottleneck
+import ./count
 import ./findings { Findings }
 import ./meter { Meter }
-import ./pipeline { Backlog, Work }
+import ./pipeline { Work }
 import ./profile { Decision, Profile }
 import ./schedule { Schedule }
 
@@ -24,7 +27,7 @@ pub type Elapsed = pipeline.Elapsed
 pub type Queues = pipeline.Queues
 pub type Waits = pipeline.Waits
 pub type Prediction = pipeline.Prediction
-pub type Bottleneck = pipeline.Bottleneck
+pub type Bottleneck = bottleneck.Bottleneck
 pub type Reason = profile.Reason
 pub type Options = profile.Options
 
@@ -37,10 +40,10 @@ pub data Choice<Level: Owned> {
   // A chooser numbers its choices from 1, so that it can tell which block a report finishes, and
   // which of two is the older. One that you build without a number counts as the latest so far, and
   // finishes no block.
-  number: Count = pipeline.no_number,
+  number: Count = backlog.no_number,
 }
 
-pub type Count = schedule.Count
+pub type Count = count.Count
 
 // The sums over every block that was reported.
 pub data Totals { input_bytes: Count = 0, output_bytes: Count = 0 }
@@ -356,7 +359,7 @@ pub fn Chooser.bottleneck(self) -> Bottleneck? {
     not (compressing > sending * 1.25 or sending > compressing * 1.25)
   }
 
-  pipeline.bottleneck(@processor, @link, @workers)
+  bottleneck.find(@processor, @link, @workers)
 }
 
 fn Chooser.effort_of(self, level: Level?) -> Size? {

@@ -1,6 +1,6 @@
 // Shows that more workers never make a wait longer, however the floats are rounded.
 
-part of pipeline
+part of backlog
 
 pub proof fn waits_are_no_longer(
   backlog: Backlog,
