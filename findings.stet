@@ -39,8 +39,9 @@ pub fn Findings.add(
   claim @has_added(old self, number, input, output, took, least)
 
   @newest = max(@newest, number)
-  @margin = fade(@margin, @meter.share_kept(input, took), margin_of(input, output, least))
-  @meter.add(input, output, took)
+  kept = @meter.share_kept(input, took, :by_share)
+  @meter.fade_and_add(kept, input, output, took)
+  @margin = fade(@margin, kept, margin_of(input, output, least))
 }
 
 // By how many hundredths of a byte a block saved more than it had to. Saving nothing never counts.

@@ -12,23 +12,35 @@ pub type Meter {
 // The sums settle at about this many samples.
 const memory = 8.0
 
-// Sums that fade by share remember large samples through many smaller ones. Those that fade
-// promptly only do that through tiny ones, so they suit what's shared by blocks of every size.
-pub type Fading = by_share | promptly
+// How much of the sums a new sample pushes out.
+pub type Fading =
+  // Twice its own share of them, up to an eighth, so that a run of small samples doesn't erase what
+  // large ones showed.
+  | by_share
+  // An eighth, unless it's tiny. This suits sums that are shared by blocks of every size.
+  | promptly
 
-// A sample with less input than this is tiny, and fades any sums by its share.
+// A sample with less input than this is tiny, and always goes by its share.
 const least_prompt_sample = 256
 
 pub fn Meter.new() -> Meter { Meter {} }
 
-pub fn Meter.add(edit self, input: Size, output: Size, took: Duration, fading: Fading = :by_share) {
+pub fn Meter.add(edit self, input: Size, output: Size, took: Duration, fading: Fading) {
   require took >= 0s
 
   claim @has_added(old self, input, output, took, fading)
   claim @is_measured() == (input > 0 or (old self).is_measured())
 
-  is_prompt = fading is :promptly and input >= least_prompt_sample
-  kept = if is_prompt { 1.0 - 1.0 / memory } else { @share_kept(input, took) }
+  @fade_and_add(@share_kept(input, took, fading), input, output, took)
+}
+
+// This is for a caller that has a sum of its own to fade by the same share.
+pub fn Meter.fade_and_add(edit self, kept: F64, input: Size, output: Size, took: Duration) {
+  require took >= 0s
+  proved require 0.875 <= kept <= 1.0
+
+  claim @is_measured() == (input > 0 or (old self).is_measured())
+
   @input = fade(@input, kept, input)
   @output = fade(@output, kept, output)
   @micros = fade(@micros, kept, took.micros())
@@ -49,15 +61,15 @@ pub fn fade(sum: F64, kept: F64, sample: Int) -> F64 {
   sum * kept + F64(sample)
 }
 
-// A sample pushes out at most twice its own share of the sums, so that a run of tiny blocks doesn't
-// erase what large ones showed. A stall, which moves no bytes, pushes out nothing.
-pub fn Meter.share_kept(self, input: Size, took: Duration) -> F64 {
+// How much of the sums is left after a sample. A stall, which moves no bytes, pushes out nothing.
+pub fn Meter.share_kept(self, input: Size, took: Duration, fading: Fading) -> F64 {
   require took >= 0s
 
   // However odd a sample is, it pushes out no more than an eighth.
   claim 0.875 <= result <= 1.0
 
   if input == 0 { return 1.0 }
+  if fading is :promptly and input >= least_prompt_sample { return 1.0 - 1.0 / memory }
   share = max(share_of(F64(input), @input), share_of(F64(took.micros()), @micros))
   1.0 - min(2.0 * share, 1.0 / memory)
 }
@@ -87,7 +99,8 @@ pub spec fn Meter.has_added(
   fading: Fading,
 ) -> Bool {
   if took < 0s { return false }
-  kept = if fading is :promptly and input >= 256 { 0.875 } else { before.share_kept(input, took) }
+  is_prompt = fading is :promptly and input >= 256
+  kept = if is_prompt { 0.875 } else { before.share_kept(input, took, :by_share) }
   identical(@input, before.input * kept + F64(input))
     and identical(@output, before.output * kept + F64(output))
     and identical(@micros, before.micros * kept + F64(took.micros()))

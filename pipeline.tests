@@ -1,7 +1,7 @@
 // A link that sends a byte in a microsecond.
 pub fn slow_link() -> Meter {
   var link = Meter()
-  link.add(1000, 1000, 1ms)
+  link.add(1000, 1000, 1ms, :promptly)
   link
 }
 
