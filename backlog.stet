@@ -109,15 +109,21 @@ fn Backlog.find_start(self, queued: Size) -> (Size, Size) {
   (first, ahead)
 }
 
-// `usual` prices any queued bytes that no choice accounts for.
-pub fn Backlog.waits(self, queues: Queues, link: Meter, usual: Meter, workers: Workers) -> Waits {
-  claim result == @expected_waits(queues, link, usual, workers)
+// `recent_blocks` prices any queued bytes that no choice accounts for.
+pub fn Backlog.waits(
+  self,
+  queues: Queues,
+  link: Meter,
+  recent_blocks: Meter,
+  workers: Workers,
+) -> Waits {
+  claim result == @expected_waits(queues, link, recent_blocks, workers)
 
   (first, ahead) = @find_start(queues.processor)
   head = if first > 0 {
     @blocks[first - 1].last_part(ahead)
   } else {
-    Work.measured_by(usual, ahead)
+    Work.measured_by(recent_blocks, ahead)
   }
 
   // The sums are floats, so that rounding doesn't build up over a queue of small blocks.
@@ -137,7 +143,7 @@ pub fn Backlog.waits(self, queues: Queues, link: Meter, usual: Meter, workers: W
         queues.processor - bytes_in(blocks[at..]),
         queues.link,
         link,
-        usual,
+        recent_blocks,
         workers,
       ),
     )
@@ -227,11 +233,11 @@ pub spec fn Backlog.expected_waits(
   self,
   queues: Queues,
   link: Meter,
-  usual: Meter,
+  recent_blocks: Meter,
   workers: Workers,
 ) -> Waits {
   blocks = @blocks.items()
-  busy = busy_with(blocks, queues.processor, queues.link, link, usual, workers)
+  busy = busy_with(blocks, queues.processor, queues.link, link, recent_blocks, workers)
   is_worker_free = queues.processor <= bytes_in(blocks)
     and count_needing_worker(blocks, queues.processor) < workers
   Waits {
@@ -268,11 +274,12 @@ spec fn busy_with(
   queued: Size,
   unsent: Size,
   link: Meter,
-  usual: Meter,
+  recent_blocks: Meter,
   workers: Workers,
 ) -> Busy {
   if blocks.last() is some(last) and last.size <= queued {
-    earlier = busy_with(blocks[..blocks.size - 1], queued - last.size, unsent, link, usual, workers)
+    earlier =
+      busy_with(blocks[..blocks.size - 1], queued - last.size, unsent, link, recent_blocks, workers)
     return after_block(
       earlier.processor + last.work.compress_micros,
       earlier.link,
@@ -285,7 +292,7 @@ spec fn busy_with(
   head = if blocks.last() is some(last) {
     last.last_part(queued)
   } else {
-    Work.measured_by(usual, queued)
+    Work.measured_by(recent_blocks, queued)
   }
 
   after_block(head.compress_micros, F64(unsent) * link.micros_per_byte(), head, link, workers)

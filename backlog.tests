@@ -29,9 +29,10 @@ test "a block that's partly compressed has less time to go, but all its output" 
 }
 
 test "queued bytes that no choice accounts for are priced as usual ones" {
-  var usual = Meter()
-  usual.add(1000, 500, 2ms, :promptly)
-  expect backlog_of([work(100, 100)]).waits(Queues { processor: 3000 }, slow_link(), usual, 1)
+  var recent_blocks = Meter()
+  recent_blocks.add(1000, 500, 2ms, :promptly)
+  expect backlog_of([work(100, 100)])
+      .waits(Queues { processor: 3000 }, slow_link(), recent_blocks, 1)
     == Waits { processor: 4100us, link: 5100us }
 }
 

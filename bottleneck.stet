@@ -10,10 +10,10 @@ const imbalance = 1.25
 
 // Compares each worker's share of the time that recent blocks took with what they need from the
 // link.
-pub fn find(processor: Meter, link: Meter, workers: Workers) -> Bottleneck? {
-  if not processor.is_measured() or not link.is_measured() { return none }
-  compressing = processor.micros_per_byte() / F64(workers)
-  sending = processor.ratio() * link.micros_per_byte()
+pub fn find(recent_blocks: Meter, link: Meter, workers: Workers) -> Bottleneck? {
+  if not recent_blocks.is_measured() or not link.is_measured() { return none }
+  compressing = recent_blocks.micros_per_byte() / F64(workers)
+  sending = recent_blocks.ratio() * link.micros_per_byte()
   if compressing > sending * imbalance { return :processor }
   if sending > compressing * imbalance { :link } else { :balanced }
 }

@@ -184,8 +184,8 @@ proof fn still_agrees(
   claim seen.after(chosen, level).agrees_with(after, gap)
 }
 
-// `choices_made` is how many blocks had been chosen for when the report came.
-pub data Report { choice: Choice<Int>, output: Size, choices_made: Count }
+// `blocks_chosen` is how many blocks had been chosen for when the report came.
+pub data Report { choice: Choice<Int>, output: Size, blocks_chosen: Count }
 
 // The reports of blocks that a chooser accepted, whether the calls left one kind marked, and what
 // the chooser then said of it.
@@ -226,20 +226,20 @@ pub fn verdict_follows_reports(
     }
   }
 
-  var chooser = Chooser<Int>.new(levels, options), reports = List<Report>(), choices_made = 0
+  var chooser = Chooser<Int>.new(levels, options), reports = List<Report>(), blocks_chosen = 0
   var is_marked = false
   for call in calls {
     invariant is_marked == chooser.is_marked(kind)
-    invariant choices_made == chooser.choices_made()
+    invariant blocks_chosen == chooser.blocks_chosen
     invariant every level in levels {
       evidence(reports, kind, level, least).agrees_with(chooser.found(kind, level))
     }
 
     match call {
-      :choose(name, size, queues) => choices_made = chooser.choose(name, size, queues).number
+      :choose(name, size, queues) => blocks_chosen = chooser.choose(name, size, queues).number
       :record_block(choice, output, took) => {
         chooser.record_block(choice, output, took) catch _ { continue }
-        reports.push(Report { choice, output, choices_made })
+        reports.push(Report { choice, output, blocks_chosen })
       }
       :record_send(bytes, took) => chooser.record_send(bytes, took) catch _ {}
       :set_workers(workers) => chooser.set_workers(workers)
@@ -271,7 +271,7 @@ spec fn evidence(reports: [Report], kind: Str, level: Int, least: Int) -> Eviden
   choice = report.choice
   earlier = evidence(reports[..reports.size - 1], kind, level, least)
   if choice.kind != kind or choice.level != level { return earlier }
-  number = min(choice.number, report.choices_made)
+  number = min(choice.number, report.blocks_chosen)
   before = if choice.reason is :trial and number >= earlier.newest { Evidence {} } else { earlier }
   did_shrink = shrank(choice.size, report.output, least)
   Evidence {
@@ -314,12 +314,7 @@ pub fn more_workers_never_delay(
   }
 
   proof backlog.waits_are_no_longer(
-    chooser.queue(),
-    queues,
-    chooser.link_meter(),
-    chooser.recent_blocks(),
-    chooser.workers,
-    more,
+    chooser.backlog, queues, chooser.link, chooser.recent_blocks, chooser.workers, more,
   )
   chooser.set_workers(more)
 }
@@ -431,9 +426,9 @@ pub fn link_times_follow_send(
 
   var chooser = Chooser<Int>.new(levels)
   chooser.record_send(sent, micros * 1us)
-  proof first_sample_is_exact(chooser.link_meter(), sent, sent, micros, :promptly)
+  proof first_sample_is_exact(chooser.link, sent, sent, micros, :promptly)
   proof scaling_is_close(micros, size, sent)
-  proof backlog.link_queue_alone(chooser.link_meter(), size)
+  proof backlog.link_queue_alone(chooser.link, size)
   (chooser.waits(Queues { link: size }), chooser.predict(kind, size, Queues {}, none))
 }
 

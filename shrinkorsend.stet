@@ -76,11 +76,11 @@ pub type Chooser<Level: Owned + Copy + Equal> {
   options: Options,
   pub readonly workers: Workers,
   profiles: Map<Text, Profile>,
-  blocks_chosen: Count,
-  backlog: Backlog,
-  link: Meter,
+  internal readonly blocks_chosen: Count,
+  internal readonly backlog: Backlog,
+  internal readonly link: Meter,
   // Every block that was reported, of any kind and at any level.
-  processor: Meter,
+  internal readonly recent_blocks: Meter,
   pub readonly totals: Totals,
 }
   claim not @levels.is_empty()
@@ -97,7 +97,7 @@ pub type Chooser<Level: Owned + Copy + Equal> {
   claim every pub method { @levels == old @levels and @options == old @options }
   claim every pub method except [set_workers] { @workers == old @workers }
   claim every pub method except [record_block] { @totals == old @totals }
-  claim every pub method except [record_block] { identical(@processor, old @processor) }
+  claim every pub method except [record_block] { identical(@recent_blocks, old @recent_blocks) }
   claim every pub method except [record_block] {
     every kind: Text {
       every level in @levels {
@@ -145,7 +145,7 @@ pub fn Chooser.new(
     blocks_chosen: 0,
     backlog: Backlog(),
     link: Meter(),
-    processor: Meter(),
+    recent_blocks: Meter(),
     totals: Totals {},
   }
 }
@@ -163,8 +163,7 @@ pub fn Chooser.mark_compressed(edit self, kind: Str) {
   claim @has_set_mark(old self, kind, true)
   claim if (old self).is_marked(kind) { @is_same_as(old self) }
 
-  edit learned = @profiles.get_or_insert_by(kind, () => Profile(@levels.size, @options))
-  learned.is_marked = true
+  @profile_for(kind).is_marked = true
 }
 
 // Takes a kind's mark off, if it has one, so that its trials start again.
@@ -225,18 +224,18 @@ pub fn Chooser.choose(edit self, kind: Str, size: Size, queues: Queues) -> Choic
     old @backlog,
     result.number,
     size,
-    @expected_work(kind, size, result.level) else Work.measured_by(@processor, size),
+    @expected_work(kind, size, result.level) else Work.measured_by(@recent_blocks, size),
     result.level is not none,
     queues.processor,
   )
 
   waits = @waits(queues)
-  edit learned = @profiles.get_or_insert_by(kind, () => Profile(@levels.size, @options))
+  edit learned = @profile_for(kind)
   decision = learned.decide(size, waits, @link)
   proof choice_is_preferred(old self, learned, decision, kind, size, queues)
   learned.note_decision(decision, size, @link)
 
-  work = learned.work(decision.effort, size) else Work.measured_by(@processor, size)
+  work = learned.work(decision.effort, size) else Work.measured_by(@recent_blocks, size)
   @blocks_chosen = @blocks_chosen.saturating_add(1)
   @backlog.push(@blocks_chosen, size, work, decision.effort > 0, queues.processor)
   level = @level_at(decision.effort)
@@ -264,7 +263,7 @@ pub fn Chooser.record_block(edit self, choice: Choice<Level>, output: Size, took
 
   // Every block counts toward the bottleneck, even one that was passed through.
   claim if succeeds {
-    @processor.has_added(old @processor, choice.size, output, took, :promptly)
+    @recent_blocks.has_added(old @recent_blocks, choice.size, output, took, :promptly)
   }
 
   // The report adds to what's known of its kind and level. A trial's replaces that, unless a later
@@ -291,11 +290,11 @@ pub fn Chooser.record_block(edit self, choice: Choice<Level>, output: Size, took
   output_bytes = @totals.output_bytes.checked_add(output) else fail :total_too_large
 
   @totals = Totals { input_bytes, output_bytes }
-  @processor.add(choice.size, output, took, :promptly)
+  @recent_blocks.add(choice.size, output, took, :promptly)
   @backlog.finish(choice.number, output)
   if effort > 0 {
     decision = Decision { effort, reason: choice.reason }
-    edit learned = @profiles.get_or_insert_by(choice.kind, () => Profile(@levels.size, @options))
+    edit learned = @profile_for(choice.kind)
     learned.learn(decision, choice.number, @blocks_chosen, choice.size, output, took)
   }
 }
@@ -313,9 +312,9 @@ pub fn Chooser.record_send(edit self, bytes: Size, took: Duration) fails Problem
 
 // Predicts how long from now a worker and the link will next be free.
 pub fn Chooser.waits(self, queues: Queues) -> Waits {
-  claim result == @backlog.expected_waits(queues, @link, @processor, @workers)
+  claim result == @backlog.expected_waits(queues, @link, @recent_blocks, @workers)
 
-  @backlog.waits(queues, @link, @processor, @workers)
+  @backlog.waits(queues, @link, @recent_blocks, @workers)
 }
 
 // Predicts how the next block would fare at a level, or passed through if `level` is none. Returns
@@ -349,17 +348,22 @@ pub fn Chooser.is_incompressible(self, kind: Str) -> Bool {
 // more than the other. The processor's time is shared among the present number of workers. Returns
 // none until both a block and a send have been reported with some bytes in them.
 pub fn Chooser.bottleneck(self) -> Bottleneck? {
-  spec compressing = @processor.micros / @processor.input / F64(@workers)
-  spec sending = @processor.output / @processor.input * (@link.micros / @link.input)
+  spec compressing = @recent_blocks.micros / @recent_blocks.input / F64(@workers)
+  spec sending = @recent_blocks.output / @recent_blocks.input * (@link.micros / @link.input)
 
-  claim (result is not none) == (@processor.is_measured() and @link.is_measured())
+  claim (result is not none) == (@recent_blocks.is_measured() and @link.is_measured())
   claim if result is some(:processor) { compressing > sending * 1.25 }
   claim if result is some(:link) { sending > compressing * 1.25 }
   claim if result is some(:balanced) {
     not (compressing > sending * 1.25 or sending > compressing * 1.25)
   }
 
-  bottleneck.find(@processor, @link, @workers)
+  bottleneck.find(@recent_blocks, @link, @workers)
+}
+
+// A kind gets its profile when it's first marked, chosen for or reported on.
+fn Chooser.profile_for(edit self, kind: Str) -> edit Profile {
+  @profiles.get_or_insert_by(kind, () => Profile(@levels.size, @options))
 }
 
 fn Chooser.effort_of(self, level: Level?) -> Size? {
@@ -418,14 +422,6 @@ spec fn Chooser.has_set_mark(self, before: Chooser<Level>, kind: Str, is_on: Boo
       other == kind or identical(@profiles.get(other), before.profiles.get(other))
     }
 }
-
-internal spec fn Chooser.choices_made(self) -> Int { @blocks_chosen }
-
-internal spec fn Chooser.link_meter(self) -> Meter { @link }
-
-internal spec fn Chooser.recent_blocks(self) -> Meter { @processor }
-
-internal spec fn Chooser.queue(self) -> Backlog { @backlog }
 
 internal spec fn Chooser.found(self, kind: Str, level: Level) -> Findings {
   learned = @profiles.get(kind) else return Findings()

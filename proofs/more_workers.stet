@@ -6,25 +6,25 @@ pub proof fn waits_are_no_longer(
   backlog: Backlog,
   queues: Queues,
   link: Meter,
-  usual: Meter,
+  recent_blocks: Meter,
   fewer: Workers,
   more: Workers,
 ) {
   require fewer <= more
 
-  spec before = backlog.expected_waits(queues, link, usual, fewer)
-  spec after = backlog.expected_waits(queues, link, usual, more)
+  spec before = backlog.expected_waits(queues, link, recent_blocks, fewer)
+  spec after = backlog.expected_waits(queues, link, recent_blocks, more)
 
   claim after.processor <= before.processor and after.link <= before.link
 
   spec blocks = backlog.blocks.items()
-  spec slow = busy_with(blocks, queues.processor, queues.link, link, usual, fewer)
-  queue_is_no_slower(blocks, queues.processor, queues.link, link, usual, fewer, more)
+  spec slow = busy_with(blocks, queues.processor, queues.link, link, recent_blocks, fewer)
+  queue_is_no_slower(blocks, queues.processor, queues.link, link, recent_blocks, fewer, more)
   share_is_no_larger(slow.processor, fewer, more)
   elapsed_keeps_order(slow.processor / F64(more), slow.processor / F64(fewer))
 
   // The link's wait keeps its order through rounding too.
-  spec quick = busy_with(blocks, queues.processor, queues.link, link, usual, more)
+  spec quick = busy_with(blocks, queues.processor, queues.link, link, recent_blocks, more)
   elapsed_keeps_order(quick.link, slow.link)
 }
 
@@ -42,19 +42,19 @@ proof fn queue_is_no_slower(
   queued: Size,
   unsent: Size,
   link: Meter,
-  usual: Meter,
+  recent_blocks: Meter,
   fewer: Workers,
   more: Workers,
 ) {
   require fewer <= more, every block in blocks { block.work.is_never_negative() }
-  claim busy_with(blocks, queued, unsent, link, usual, more)
-    .is_no_slower(busy_with(blocks, queued, unsent, link, usual, fewer))
+  claim busy_with(blocks, queued, unsent, link, recent_blocks, more)
+    .is_no_slower(busy_with(blocks, queued, unsent, link, recent_blocks, fewer))
 
   if blocks.last() is some(last) and last.size <= queued {
     spec earlier = blocks[..blocks.size - 1]
-    spec slow = busy_with(earlier, queued - last.size, unsent, link, usual, fewer)
-    spec quick = busy_with(earlier, queued - last.size, unsent, link, usual, more)
-    queue_is_no_slower(earlier, queued - last.size, unsent, link, usual, fewer, more)
+    spec slow = busy_with(earlier, queued - last.size, unsent, link, recent_blocks, fewer)
+    spec quick = busy_with(earlier, queued - last.size, unsent, link, recent_blocks, more)
+    queue_is_no_slower(earlier, queued - last.size, unsent, link, recent_blocks, fewer, more)
     block_is_no_slower(
       slow.processor + last.work.compress_micros,
       slow.link,
@@ -70,7 +70,7 @@ proof fn queue_is_no_slower(
   spec head = if blocks.last() is some(last) {
     last.last_part(queued)
   } else {
-    Work.measured_by(usual, queued)
+    Work.measured_by(recent_blocks, queued)
   }
 
   spec sending = F64(unsent) * link.micros_per_byte()

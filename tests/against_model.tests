@@ -43,7 +43,7 @@ fn Pair.choose(edit self) {
   choice = @chooser.choose(kind, size, queues)
   expect choice == @model.choice(kind, size, waits)
 
-  price = @model.price(kind, size, choice.level) else @model.usual_price(size)
+  price = @model.price(kind, size, choice.level) else @model.recent_price(size)
   @queue.push(Waiting { choice, size, left: size, price })
   @model.add_choice(choice)
   @unreported.push(choice)

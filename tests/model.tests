@@ -83,7 +83,7 @@ fn Model.micros_before_sudden(self, kind: Str, level: Int) -> F64? {
   none
 }
 
-fn Model.recent(self) -> Price? {
+fn Model.recent_blocks(self) -> Price? {
   @estimate(@reports.map(report => report.sample), is_shared: true)?.per_byte
 }
 
@@ -95,7 +95,9 @@ fn Price.times(self, size: Size) -> Price {
 
 const untouched = Price { micros: 0.0, output: 1.0 }
 
-pub fn Model.usual_price(self, size: Size) -> Price { (@recent() else untouched).times(size) }
+pub fn Model.recent_price(self, size: Size) -> Price {
+  (@recent_blocks() else untouched).times(size)
+}
 
 pub fn Model.price(self, kind: Str, size: Size, level: Int?) -> Price? {
   named = level else return untouched.times(size)
@@ -122,7 +124,7 @@ pub fn Model.waits(self, queue: [Waiting], unsent: Size) -> Waits {
   per_byte = @link_micros() else 0.0
   var ahead = 0.0, link = F64(unsent) * per_byte
   for waiting in queue {
-    var price = waiting.price else @usual_price(waiting.left)
+    var price = waiting.price else @recent_price(waiting.left)
     if waiting.price is not none and waiting.left < waiting.size {
       price.micros = price.micros * F64(waiting.left) / F64(waiting.size)
     }
@@ -156,7 +158,7 @@ pub fn Model.is_incompressible(self, kind: Str) -> Bool {
 }
 
 pub fn Model.bottleneck(self) -> Bottleneck? {
-  recent = try @recent()
+  recent = try @recent_blocks()
   sending = recent.output * (try @link_micros())
   compressing = recent.micros / F64(@workers)
   if max(compressing, sending) <= min(compressing, sending) * 1.25 { return :balanced }
