@@ -2,6 +2,10 @@
 
 import ./count { Count }
 import ./meter { Meter, fade }
+import ./pipeline { Work }
+
+// A level's position in the user's list. Where it's optional, none means passing through.
+pub type Effort = Size
 
 pub type Percent = Int where 0 <= it <= 100
 
@@ -71,6 +75,17 @@ pub fn Findings.saves_enough(self) -> Bool {
 }
 
 pub fn Findings.saves_too_little(self) -> Bool { @meter.is_measured() and @margin < 0.0 }
+
+// Returns none until the level has been measured.
+pub fn Findings.work(self, size: Size) -> Work? {
+  claim if result is some(work) { work.is_never_negative() }
+
+  if not @meter.is_measured() { return none }
+  work = Work.measured_by(@meter, size)
+
+  // This is why passing an incompressible kind through is also the earliest way to deliver it.
+  if @saves_enough() { work } else { Work { ..work, output: F64(size) } }
+}
 
 // Whether a block saved enough to count.
 pub spec fn shrank(input: Int, output: Int, least: Int) -> Bool {

@@ -10,7 +10,7 @@ must not panic
 import ./backlog { Backlog }
 import ./bottleneck
 import ./count
-import ./findings { Findings }
+import ./findings { Effort, Findings }
 import ./meter { Meter }
 import ./pipeline { Work }
 import ./profile { Decision, Profile }
@@ -91,7 +91,7 @@ pub type Chooser<Level: Owned + Copy + Equal> {
   claim every _, learned in @profiles { learned.options == @options }
   // No report can keep the next trial from replacing what's known.
   claim every _, learned in @profiles {
-    every level in learned.levels { level.findings.newest <= @blocks_chosen }
+    every found in learned.findings { found.newest <= @blocks_chosen }
   }
   claim @backlog.is_numbered_up_to(@blocks_chosen)
   claim every pub method { @levels == old @levels and @options == old @options }
@@ -237,7 +237,7 @@ pub fn Chooser.choose(edit self, kind: Str, size: Size, queues: Queues) -> Choic
 
   work = learned.work(decision.effort, size) else Work.measured_by(@recent_blocks, size)
   @blocks_chosen = @blocks_chosen.saturating_add(1)
-  @backlog.push(@blocks_chosen, size, work, decision.effort > 0, queues.processor)
+  @backlog.push(@blocks_chosen, size, work, decision.effort is not none, queues.processor)
   level = @level_at(decision.effort)
   Choice { kind, size, level, reason: decision.reason, number: @blocks_chosen }
 }
@@ -284,7 +284,7 @@ pub fn Chooser.record_block(edit self, choice: Choice<Level>, output: Size, took
     }
   }
 
-  effort = @effort_of(choice.level) else fail :unknown_level
+  effort = @effort_of(choice.level)
   if took < 0s { fail :negative_time }
   input_bytes = @totals.input_bytes.checked_add(choice.size) else fail :total_too_large
   output_bytes = @totals.output_bytes.checked_add(output) else fail :total_too_large
@@ -292,10 +292,9 @@ pub fn Chooser.record_block(edit self, choice: Choice<Level>, output: Size, took
   @totals = Totals { input_bytes, output_bytes }
   @recent_blocks.add(choice.size, output, took, :promptly)
   @backlog.finish(choice.number, output)
-  if effort > 0 {
-    decision = Decision { effort, reason: choice.reason }
+  if effort is some(used) {
     edit learned = @profile_for(choice.kind)
-    learned.learn(decision, choice.number, @blocks_chosen, choice.size, output, took)
+    learned.learn(used, choice.reason, choice.number, @blocks_chosen, choice.size, output, took)
   }
 }
 
@@ -326,9 +325,9 @@ pub fn Chooser.predict(self, kind: Str, size: Size, queues: Queues, level: Level
     result is none
   }
 
-  effort = try @effort_of(level)
+  effort = @effort_of(level) catch _ { return none }
   waits = @waits(queues)
-  if effort == 0 {
+  if effort is none {
     return pipeline.predict(Work.passed_through(size), waits, @link)
   }
 
@@ -366,17 +365,18 @@ fn Chooser.profile_for(edit self, kind: Str) -> edit Profile {
   @profiles.get_or_insert_by(kind, () => Profile(@levels.size, @options))
 }
 
-fn Chooser.effort_of(self, level: Level?) -> Size? {
-  claim if result is some(effort) { effort <= @levels.size }
+fn Chooser.effort_of(self, level: Level?) -> Effort? fails Problem {
+  claim if succeeds and result is some(effort) { effort < @levels.size }
 
-  named = level else return 0
-  (try @levels.find(named)) + 1
+  named = level else return none
+  effort = @levels.find(named) else fail :unknown_level
+  effort
 }
 
-fn Chooser.level_at(self, effort: Size) -> Level? {
-  require effort <= @levels.size
+fn Chooser.level_at(self, effort: Effort?) -> Level? {
+  require if effort is some(chosen) { chosen < @levels.size }
 
-  if effort == 0 { none } else { @levels[effort - 1] }
+  @levels[try effort]
 }
 
 // The claims above are written in terms of these definitions, which are never compiled.
@@ -390,8 +390,8 @@ internal spec fn Chooser.gap(self) -> Int { @options.retest_interval * @levels.s
 
 internal spec fn Chooser.schedule(self, kind: Str, level: Level) -> Schedule {
   learned = @profiles.get(kind) else return Schedule()
-  at = @levels.find(level) else return Schedule()
-  learned.levels[at].schedule
+  effort = @levels.find(level) else return Schedule()
+  learned.schedules[effort]
 }
 
 internal spec fn Chooser.is_marked(self, kind: Str) -> Bool {
@@ -416,7 +416,8 @@ internal spec fn Chooser.is_same_as(self, other: Chooser<Level>) -> Bool {
 // Whether this is `before` with one kind's mark on or off, and with nothing else changed.
 spec fn Chooser.has_set_mark(self, before: Chooser<Level>, kind: Str, is_on: Bool) -> Bool {
   @is_marked(kind) == is_on
-    and identical(@profile_of(kind).levels, before.profile_of(kind).levels)
+    and identical(@profile_of(kind).findings, before.profile_of(kind).findings)
+    and identical(@profile_of(kind).schedules, before.profile_of(kind).schedules)
     and identical(self, Chooser { ..before, profiles: @profiles })
     and every other: Text {
       other == kind or identical(@profiles.get(other), before.profiles.get(other))
@@ -425,8 +426,8 @@ spec fn Chooser.has_set_mark(self, before: Chooser<Level>, kind: Str, is_on: Boo
 
 internal spec fn Chooser.found(self, kind: Str, level: Level) -> Findings {
   learned = @profiles.get(kind) else return Findings()
-  at = @levels.find(level) else return Findings()
-  learned.levels[at].findings
+  effort = @levels.find(level) else return Findings()
+  learned.findings[effort]
 }
 
 // A block is expected to go as its own kind and level have, in proportion to its size.
@@ -474,11 +475,8 @@ proof fn choice_is_preferred<Level: Owned + Copy + Equal>(
   size: Size,
   queues: Queues,
 ) {
-  require decision.effort <= chooser.levels.size
-  require identical(
-    learned,
-    chooser.profiles.get(kind) else Profile(chooser.levels.size, chooser.options),
-  )
+  require if decision.effort is some(effort) { effort < chooser.levels.size }
+  require identical(learned, chooser.profile_of(kind))
   require if decision.reason is not :trial {
     learned.is_earliest(decision.effort, size, chooser.waits(queues), chooser.link)
   }
@@ -497,7 +495,7 @@ proof fn choice_is_preferred<Level: Owned + Copy + Equal>(
   prove chooser.predict(kind, size, queues, level)
     == learned.predict(decision.effort, size, waits, chooser.link)
   prove every other: Level? { chooser.prefers(level, other, kind, size, queues) } by {
-    if chooser.effort_of(other) is some(effort) {
+    if other is some(named) and chooser.levels.find(named) is some(effort) {
       prove chooser.predict(kind, size, queues, other)
         == learned.predict(effort, size, waits, chooser.link)
     }
