@@ -4,12 +4,7 @@ import ./count { Count }
 import ./findings { Doubt, Effort, Findings, Percent }
 import ./meter { Meter }
 import ./pipeline { Prediction, Waits, Work }
-import ./schedule { Schedule }
-
-// Without a limit, one freak timing could put a level's next trial off for good.
-const max_slowdown = 1000
-
-pub type Interval = Int where it >= 1
+import ./schedule { Interval, Scheduler }
 
 pub data Options {
   // A level that saves less than this on a kind is taken to save nothing.
@@ -23,21 +18,22 @@ pub type Reason = earliest | incompressible | trial
 pub data Decision { effort: Effort?, reason: Reason }
 
 pub type Profile {
-  // Both of these have an item for each effort.
+  // These are listed by effort.
   pub readonly findings: List<Findings>,
-  pub readonly schedules: List<Schedule>,
+  pub readonly scheduler: Scheduler,
   pub readonly options: Options,
   // The user says that this kind is already compressed.
   pub is_marked: Bool = false,
 }
-  claim @schedules.size == @findings.size
+  claim @scheduler.schedules.size == @findings.size
+  claim @scheduler.interval == @options.retest_interval
 
 pub fn Profile.new(level_count: Size, options: Options) -> Profile {
   claim result.level_count() == level_count
 
   Profile {
     findings: List.filled(level_count, Findings()),
-    schedules: List.filled(level_count, Schedule()),
+    scheduler: Scheduler(level_count, options.retest_interval),
     options,
   }
 }
@@ -76,9 +72,12 @@ pub fn Profile.predict(
 pub fn Profile.decide(self, size: Size, waits: Waits, link: Meter) -> Decision {
   claim if result.effort is some(effort) { effort < @level_count() }
   claim if result.reason is not :trial { @is_earliest(result.effort, size, waits, link) }
-  claim if result.reason is :trial { result.effort is some(tried) and @may_try(tried, size) }
-  claim every effort, schedule in @schedules {
-    if not @mark_holds() and schedule.is_overdue(size, @least_gap()) {
+  claim if result.reason is :trial {
+    not @mark_holds() and result.effort is some(tried) and @scheduler.allows_trial(tried, size)
+  }
+
+  claim every effort, schedule in @scheduler.schedules {
+    if not @mark_holds() and schedule.is_overdue(size, @scheduler.exact_gap()) {
       result.reason is :trial and result.effort is some(tried) and tried <= effort
     }
   }
@@ -86,7 +85,10 @@ pub fn Profile.decide(self, size: Size, waits: Waits, link: Meter) -> Decision {
   claim (result.reason is :incompressible) == (@is_incompressible() and result.reason is not :trial)
   claim if result.reason is :incompressible { result.effort is none }
 
-  if @due_trial(size, link) is some(effort) { return Decision { effort, reason: :trial } }
+  if not @mark_holds() and @scheduler.due_trial(size, @findings, link) is some(effort) {
+    return Decision { effort, reason: :trial }
+  }
+
   if @is_incompressible() {
     proof passing_through_is_earliest(self, size, waits, link)
     return Decision { effort: none, reason: :incompressible }
@@ -116,89 +118,23 @@ fn Profile.earliest(self, size: Size, waits: Waits, link: Meter) -> Effort? {
   best
 }
 
-// The levels take turns, so each waits for all of their intervals.
-fn Profile.trial_gap(self) -> Count { @options.retest_interval.saturating_mul(@findings.size) }
-
-fn Profile.due_trial(self, size: Size, link: Meter) -> Effort? {
-  claim if result is some(effort) { @may_try(effort, size) }
-  claim every effort, schedule in @schedules {
-    if not @mark_holds() and schedule.is_overdue(size, @least_gap()) {
-      result is some(tried) and tried <= effort
-    }
-  }
-
-  if @mark_holds() { return none }
-  for effort in 0..@findings.size {
-    if @is_due(effort, size, link) { return effort }
-  }
-
-  none
-}
-
-fn Profile.is_due(self, effort: Effort, size: Size, link: Meter) -> Bool {
-  require effort < @findings.size
-
-  claim if result { @schedules[effort].allows_trial(size, @least_gap()) }
-  claim if @schedules[effort].is_overdue(size, @least_gap()) { result }
-
-  // A slowdown only ever delays a trial, so most blocks needn't work one out.
-  schedule = @schedules[effort]
-  if not schedule.is_due(size, @trial_gap()) { return false }
-  if schedule.is_owed { return true }
-  slowdown = @slowdown(effort, link)
-  extra = if schedule.next_ends_round() and slowdown < max_slowdown { 1 } else { 0 }
-  schedule.is_due(size, @trial_gap().saturating_mul(slowdown).saturating_add(extra))
-}
-
-// How many times longer a block takes at this effort than at the cheapest. Trials are that much
-// rarer, or a level that's hundreds of times too slow would take most of a fast link's time.
-fn Profile.slowdown(self, effort: Effort, link: Meter) -> Int {
-  require effort < @findings.size
-
-  claim 1 <= result <= max_slowdown
-
-  if not link.is_measured() { return 1 }
-  own = @work(effort, 1) else return 1
-  per_byte = link.micros_per_byte()
-
-  var cheapest = per_byte, output = own.output
-  for other in 0..@findings.size {
-    work = @work(other, 1) else continue
-    cheapest = min(cheapest, work.compress_micros + work.output * per_byte)
-
-    // More effort is expected to shrink at least as well. Otherwise, when a kind began to shrink,
-    // the heavier levels' old findings would put off the very trials that correct them.
-    if other < effort { output = min(output, work.output) }
-  }
-
-  // A sudden report mustn't put off the retest that would show whether it was a freak.
-  var micros = own.compress_micros
-  if @findings[effort].doubt is some(doubt) { micros = min(micros, doubt.micros_per_byte) }
-
-  cost = micros + output * per_byte
-  if cost <= cheapest { 1 } else { (cost / cheapest).round().to_int_clamped(1, max_slowdown) }
-}
-
 pub fn Profile.note_decision(edit self, decision: Decision, size: Size, link: Meter) {
+  proved require if @mark_holds() { decision.effort is none }
+
   claim @options == old @options and identical(@findings, old @findings)
   claim @is_marked == old @is_marked
-  claim every effort, before in old @schedules {
-    @has_noted(before, effort, decision, size, (old self).mark_holds())
-  }
+  claim @scheduler.has_counted(
+    old @scheduler,
+    size,
+    decision.effort,
+    decision.reason is :trial,
+    (old self).mark_holds(),
+  )
 
-  gap = @trial_gap()
-  mark_holds = @mark_holds()
-  for effort in 0..@findings.size {
-    is_held_back = mark_holds and @is_due(effort, size, link)
-    edit schedule = @schedules[effort]
-    if is_held_back { schedule.is_owed = true }
-    if effort != decision.effort {
-      schedule.note_skip(size)
-    } else if decision.reason is :trial {
-      schedule.note_trial(size)
-    } else {
-      schedule.note_use(size, gap)
-    }
+  if @mark_holds() {
+    @scheduler.note_block_under_mark(size, @findings, link)
+  } else {
+    @scheduler.note_block(size, decision.effort, decision.reason is :trial)
   }
 }
 
@@ -236,29 +172,6 @@ pub fn Profile.learn(
 // The claims above are written in terms of these definitions, which are never compiled.
 
 pub spec fn Profile.level_count(self) -> Int { @findings.size }
-
-// The bytes that must pass for each byte of a level's last trial, if it's no slower than the
-// others.
-spec fn Profile.least_gap(self) -> Int { @options.retest_interval * @findings.size }
-
-spec fn Profile.may_try(self, effort: Int, size: Int) -> Bool {
-  not @mark_holds()
-    and 0 <= effort < @findings.size
-    and @schedules[effort].allows_trial(size, @least_gap())
-}
-
-spec fn Profile.has_noted(
-  self,
-  before: Schedule,
-  effort: Int,
-  decision: Decision,
-  size: Int,
-  mark_holds: Bool,
-) -> Bool {
-  schedule = @schedules.get(effort) else return false
-  is_trial = decision.reason is :trial
-  schedule.has_counted(before, size, effort == decision.effort, is_trial, mark_holds, @least_gap())
-}
 
 pub spec fn Profile.is_earliest(
   self,

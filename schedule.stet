@@ -1,7 +1,19 @@
-// Says when one level is due for a trial on one kind. It counts bytes and not blocks, so a trial
-// that fell on a tiny block, and showed little, is soon followed by another.
+// Says when each level is due for a trial on one kind. Every rule about that is in this file.
+// It counts bytes and not blocks, so a trial that fell on a tiny block, and showed little, is soon
+// followed by another.
 
 import ./count { Count }
+import ./findings { Effort, Findings }
+import ./meter { Meter }
+
+pub type Interval = Int where it >= 1
+
+// Without a limit, one freak timing could put a level's next trial off for good.
+const max_slowdown = 1000
+
+// How many times longer a block takes at a level than at the cheapest choice. Its trials are that
+// much rarer, or a level that's hundreds of times too slow would take most of a fast link's time.
+type Slowdown = Int where 1 <= it <= max_slowdown
 
 // A smaller trial shows too little to rely on, so large blocks don't put off its retest.
 const least_reliable_trial = 4096
@@ -14,6 +26,10 @@ const size_spread = 4
 // rounds of this many, and the last of each waits a little longer.
 const trials_per_round = 4
 
+// Has a schedule for each of a kind's levels, listed by effort.
+pub type Scheduler { pub readonly interval: Interval, pub readonly schedules: List<Schedule> }
+
+// How far one level has come toward its next trial.
 pub type Schedule {
   // How many of this round's trials have been chosen.
   pub readonly trials_in_round: Size = 0,
@@ -25,24 +41,119 @@ pub type Schedule {
   pub readonly largest_since: Size = 0,
   // The next trial fell due while the kind's mark held, so only the block that it would fall on can
   // be too large for it.
-  pub is_owed: Bool = false,
+  pub readonly is_owed: Bool = false,
 }
 
 pub fn Schedule.new() -> Schedule { Schedule {} }
 
-// `gap` is how many bytes must pass between two trials, for each byte of the earlier one, or of a
-// quarter of the largest block since, if that's more. The block that goes past that mark is the
-// trial. Counts stop at 2^63 bytes, which is as good as never.
-pub fn Schedule.is_due(self, size: Size, gap: Count) -> Bool {
-  count = @bytes_since.saturating_add(size)
-  if size == 0 or count <= gap.saturating_mul(@trial_size) { return false }
-  largest = if @is_owed { size } else { max(@largest_since, size) }
-  @trial_size < least_reliable_trial or i128(count) * size_spread > i128(gap) * largest
+pub fn Scheduler.new(level_count: Size, interval: Interval) -> Scheduler {
+  Scheduler { interval, schedules: List.filled(level_count, Schedule()) }
 }
 
-pub fn Schedule.next_ends_round(self) -> Bool { @trials_in_round == trials_per_round - 1 }
+// The least spacing of a level's trials. The levels take turns, so each waits for all of their
+// intervals.
+fn Scheduler.gap(self) -> Count { @interval.saturating_mul(@schedules.size) }
 
-pub fn Schedule.note_trial(edit self, size: Size) {
+// The level to try on the next block. If several are due, the one with the least effort goes first.
+pub fn Scheduler.due_trial(self, size: Size, findings: [Findings], link: Meter) -> Effort? {
+  proved require findings.size == @schedules.size
+
+  claim if result is some(effort) { @allows_trial(effort, size) }
+  claim every effort, schedule in @schedules {
+    if schedule.is_overdue(size, @exact_gap()) { result is some(tried) and tried <= effort }
+  }
+
+  for effort in 0..@schedules.size {
+    if @is_due(effort, size, findings, link) { return effort }
+  }
+
+  none
+}
+
+fn Scheduler.is_due(self, effort: Effort, size: Size, findings: [Findings], link: Meter) -> Bool {
+  proved require effort < @schedules.size and findings.size == @schedules.size
+
+  claim if result { @schedules[effort].allows_trial(size, @exact_gap()) }
+  claim if @schedules[effort].is_overdue(size, @exact_gap()) { result }
+
+  // No spacing is less than the gap, so most blocks needn't work out a slowdown.
+  schedule = @schedules[effort]
+  if not schedule.has_waited(size, @gap()) { return false }
+  if schedule.is_owed { return true }
+  schedule.has_waited(size, schedule.spacing(@gap(), slowdown_of(effort, findings, link)))
+}
+
+// `spacing` is how many bytes must pass between two trials, for each byte of the earlier one, or of
+// a quarter of the largest block since, if that's more. The block that goes past that point ends
+// the wait. Counts stop at 2^63 bytes, which is as good as never.
+fn Schedule.has_waited(self, size: Size, spacing: Count) -> Bool {
+  count = @bytes_since.saturating_add(size)
+  if size == 0 or count <= spacing.saturating_mul(@trial_size) { return false }
+  largest = if @is_owed { size } else { max(@largest_since, size) }
+  @trial_size < least_reliable_trial or i128(count) * size_spread > i128(spacing) * largest
+}
+
+// The spacing for a trial that isn't owed.
+fn Schedule.spacing(self, gap: Count, slowdown: Slowdown) -> Count {
+  ends_round = @trials_in_round == trials_per_round - 1
+  extra = if ends_round and slowdown < max_slowdown { 1 } else { 0 }
+  gap.saturating_mul(slowdown).saturating_add(extra)
+}
+
+fn slowdown_of(effort: Effort, findings: [Findings], link: Meter) -> Slowdown {
+  proved require effort < findings.size
+
+  if not link.is_measured() { return 1 }
+  own = findings[effort].work(1) else return 1
+  per_byte = link.micros_per_byte()
+
+  var cheapest = per_byte, output = own.output
+  for other, found in findings {
+    work = found.work(1) else continue
+    cheapest = min(cheapest, work.compress_micros + work.output * per_byte)
+
+    // More effort is expected to shrink at least as well. Otherwise, when a kind began to shrink,
+    // the heavier levels' old findings would put off the very trials that correct them.
+    if other < effort { output = min(output, work.output) }
+  }
+
+  // A sudden report mustn't put off the retest that would show whether it was a freak.
+  var micros = own.compress_micros
+  if findings[effort].doubt is some(doubt) { micros = min(micros, doubt.micros_per_byte) }
+
+  cost = micros + output * per_byte
+  if cost <= cheapest { 1 } else { (cost / cheapest).round().to_int_clamped(1, max_slowdown) }
+}
+
+// Counts a block for which no mark held.
+pub fn Scheduler.note_block(edit self, size: Size, chosen: Effort?, is_trial: Bool) {
+  claim @has_counted(old self, size, chosen, is_trial, false)
+
+  gap = @gap()
+  for effort, edit schedule in @schedules {
+    if effort != chosen {
+      schedule.note_skip(size)
+    } else if is_trial {
+      schedule.note_trial(size)
+    } else {
+      schedule.note_use(size, gap)
+    }
+  }
+}
+
+// Counts a block that was passed through because a mark held. Any trial that was due is now owed.
+pub fn Scheduler.note_block_under_mark(edit self, size: Size, findings: [Findings], link: Meter) {
+  proved require findings.size == @schedules.size
+
+  claim @has_counted(old self, size, none, false, true)
+
+  for effort in 0..@schedules.size {
+    if @is_due(effort, size, findings, link) { @schedules[effort].is_owed = true }
+    @schedules[effort].note_skip(size)
+  }
+}
+
+fn Schedule.note_trial(edit self, size: Size) {
   @trials_in_round = (@trials_in_round + 1) % trials_per_round
   @trial_size = size
   @bytes_since = 0
@@ -52,7 +163,7 @@ pub fn Schedule.note_trial(edit self, size: Size) {
 
 // A level that's chosen on its merits is measured anyway, so a use puts its trial off. But a block
 // that's much smaller than the largest barely changes what's known, and can't stand in for a trial.
-pub fn Schedule.note_use(edit self, size: Size, gap: Count) {
+fn Schedule.note_use(edit self, size: Size, gap: Count) {
   if size * size_spread >= @largest_since {
     @bytes_since = max(@bytes_since - gap.saturating_mul(size), 0)
   }
@@ -60,12 +171,41 @@ pub fn Schedule.note_use(edit self, size: Size, gap: Count) {
   @largest_since = max(@largest_since, size)
 }
 
-pub fn Schedule.note_skip(edit self, size: Size) {
+fn Schedule.note_skip(edit self, size: Size) {
   @bytes_since = @bytes_since.saturating_add(size)
   @largest_since = max(@largest_since, size)
 }
 
 // Claims about retests are written in terms of these definitions, which are never compiled.
+
+pub spec fn Scheduler.exact_gap(self) -> Int { @interval * @schedules.size }
+
+pub spec fn Scheduler.allows_trial(self, effort: Int, size: Int) -> Bool {
+  @schedules.get(effort) is some(schedule) and schedule.allows_trial(size, @exact_gap())
+}
+
+// Whether this is `before` with one more block counted by every level.
+pub spec fn Scheduler.has_counted(
+  self,
+  before: Scheduler,
+  size: Int,
+  chosen: Effort?,
+  is_trial: Bool,
+  mark_holds: Bool,
+) -> Bool {
+  @interval == before.interval
+    and @schedules.size == before.schedules.size
+    and every effort, earlier in before.schedules {
+      @schedules[effort].has_counted(
+        earlier,
+        size,
+        effort == chosen,
+        is_trial,
+        mark_holds,
+        @exact_gap(),
+      )
+    }
+}
 
 pub spec fn Schedule.allows_trial(self, size: Int, gap: Int) -> Bool {
   count = min(@bytes_since + size, Int.max_value())

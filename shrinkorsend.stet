@@ -16,7 +16,7 @@ import ./pipeline { Work }
 import ./profile { Decision, Profile }
 import ./schedule { Schedule }
 
-pub type Interval = profile.Interval
+pub type Interval = schedule.Interval
 
 pub type Percent = findings.Percent
 
@@ -195,12 +195,12 @@ pub fn Chooser.choose(edit self, kind: Str, size: Size, queues: Queues) -> Choic
   claim if result.reason is :trial {
     result.level is some(level)
       and @levels.has(level)
-      and (old self).schedule(kind, level).allows_trial(size, @gap())
+      and (old self).schedule(kind, level).allows_trial(size, @exact_gap())
   }
 
   claim every at, level in @levels {
     if not (old self).mark_holds(kind)
-        and (old self).schedule(kind, level).is_overdue(size, @gap()) {
+        and (old self).schedule(kind, level).is_overdue(size, @exact_gap()) {
       result.reason is :trial and result.level is some(tried) and @levels[..at + 1].has(tried)
     }
   }
@@ -213,7 +213,7 @@ pub fn Chooser.choose(edit self, kind: Str, size: Size, queues: Queues) -> Choic
       result.level == level,
       result.reason is :trial,
       (old self).mark_holds(kind),
-      @gap(),
+      @exact_gap(),
     )
   }
 
@@ -386,12 +386,12 @@ internal spec fn Chooser.was_made_with(self, levels: [Level], options: Options) 
 }
 
 // The bytes that must pass between a level's trials, for each byte of the earlier one.
-internal spec fn Chooser.gap(self) -> Int { @options.retest_interval * @levels.size }
+internal spec fn Chooser.exact_gap(self) -> Int { @options.retest_interval * @levels.size }
 
 internal spec fn Chooser.schedule(self, kind: Str, level: Level) -> Schedule {
   learned = @profiles.get(kind) else return Schedule()
   effort = @levels.find(level) else return Schedule()
-  learned.schedules[effort]
+  learned.scheduler.schedules[effort]
 }
 
 internal spec fn Chooser.is_marked(self, kind: Str) -> Bool {
@@ -417,7 +417,7 @@ internal spec fn Chooser.is_same_as(self, other: Chooser<Level>) -> Bool {
 spec fn Chooser.has_set_mark(self, before: Chooser<Level>, kind: Str, is_on: Bool) -> Bool {
   @is_marked(kind) == is_on
     and identical(@profile_of(kind).findings, before.profile_of(kind).findings)
-    and identical(@profile_of(kind).schedules, before.profile_of(kind).schedules)
+    and identical(@profile_of(kind).scheduler, before.profile_of(kind).scheduler)
     and identical(self, Chooser { ..before, profiles: @profiles })
     and every other: Text {
       other == kind or identical(@profiles.get(other), before.profiles.get(other))
