@@ -3,18 +3,12 @@
 import ./count { Count }
 import ./meter { Meter, fade }
 import ./pipeline { Work }
+import ./report { Report }
 
 // A level's position in the user's list. Where it's optional, none means passing through.
 pub type Effort = Size
 
 pub type Percent = Int where 0 <= it <= 100
-
-// A report is sudden if it took more than ten times as long for each byte as was known. The extra
-// part in a trillion keeps rounding in the sums from deciding about one that took just ten times.
-const sudden_slowdown = 10.0 * (1.0 + 1e-12)
-
-// A sudden report may have been a freak. This has its block's number, and the speed from before it.
-pub data Doubt { number: Count, micros_per_byte: F64 }
 
 pub type Findings {
   pub readonly meter: Meter = Meter(),
@@ -23,29 +17,25 @@ pub type Findings {
   pub readonly margin: F64 = 0.0,
   // The highest number of any block in these sums.
   pub readonly newest: Count = 0,
-  // The first sudden report that no retest has settled.
-  pub doubt: Doubt? = none,
 }
 
 pub fn Findings.new() -> Findings { Findings {} }
 
 // `least` is the least saving that counts.
-pub fn Findings.add(
-  edit self,
-  number: Count,
-  input: Size,
-  output: Size,
-  took: Duration,
-  least: Percent,
-) {
-  require took >= 0s
+pub fn Findings.learn(edit self, report: Report, least: Percent) {
+  // Whatever was known before a trial is old, and would hide a change for many more trials. But
+  // if a later block was reported first, it's the trial that's old.
+  if report.is_trial and report.turn.number >= @newest { self = Findings() }
+  @add(report, least)
+}
 
-  claim @has_added(old self, number, input, output, took, least)
+fn Findings.add(edit self, report: Report, least: Percent) {
+  claim @has_added(old self, report.turn.number, report.input, report.output, report.took, least)
 
-  @newest = max(@newest, number)
-  kept = @meter.share_kept(input, took, :by_share)
-  @meter.fade_and_add(kept, input, output, took)
-  @margin = fade(@margin, kept, margin_of(input, output, least))
+  @newest = max(@newest, report.turn.number)
+  kept = @meter.share_kept(report.input, report.took, :by_share)
+  @meter.fade_and_add(kept, report.input, report.output, report.took)
+  @margin = fade(@margin, kept, margin_of(report.input, report.output, least))
 }
 
 // By how many hundredths of a byte a block saved more than it had to. Saving nothing never counts.
@@ -55,17 +45,6 @@ fn margin_of(input: Size, output: Size, least: Percent) -> Int {
 
   if input == 0 and output == 0 { return 0 }
   100 * input - max(least * input, 1) - 100 * output
-}
-
-// A level that's known to take no time has only been too quick for the clock, so the report that
-// first shows its cost is believed.
-pub fn Findings.is_sudden(self, input: Size, took: Duration) -> Bool {
-  claim if @meter.micros == 0.0 { not result }
-
-  input > 0
-    and @meter.is_measured()
-    and @meter.micros > 0.0
-    and F64(took.micros()) > sudden_slowdown * F64(input) * @meter.micros_per_byte()
 }
 
 pub fn Findings.saves_enough(self) -> Bool {

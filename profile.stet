@@ -1,9 +1,9 @@
 // What has been learned about one kind of content, and the choice that follows from it.
 
-import ./count { Count }
-import ./findings { Doubt, Effort, Findings, Percent }
+import ./findings { Effort, Findings, Percent }
 import ./meter { Meter }
 import ./pipeline { Prediction, Waits, Work }
+import ./report { Report }
 import ./schedule { Interval, Scheduler }
 
 pub data Options {
@@ -138,35 +138,12 @@ pub fn Profile.note_decision(edit self, decision: Decision, size: Size, link: Me
   }
 }
 
-pub fn Profile.learn(
-  edit self,
-  effort: Effort,
-  reason: Reason,
-  given_number: Count,
-  blocks_chosen: Count,
-  input: Size,
-  output: Size,
-  took: Duration,
-) {
-  require effort < @findings.size, took >= 0s
+pub fn Profile.learn(edit self, effort: Effort, report: Report) {
+  require effort < @findings.size
 
-  // A choice that was made by hand, or by another chooser, mustn't outrank those still to come.
-  number = min(given_number, blocks_chosen)
-  edit found = @findings[effort]
-
-  var doubt = found.doubt
-  if doubt is some(sudden) {
-    // An earlier trial that's reported late isn't the next retest, and nor is the sudden block.
-    if reason is :trial and given_number > sudden.number { doubt = none }
-  } else if found.is_sudden(input, took) {
-    doubt = Doubt { number, micros_per_byte: found.meter.micros_per_byte() }
-  }
-
-  // Whatever was known before a trial is old, and would hide a change for many more trials. But
-  // if a later block was reported first, it's the trial that's old.
-  if reason is :trial and number >= found.newest { found = Findings() }
-  found.add(number, input, output, took, @options.min_savings_percent)
-  found.doubt = doubt
+  // The scheduler goes first, since it compares the report with what was known before.
+  @scheduler.note_report(effort, report, @findings[effort].meter)
+  @findings[effort].learn(report, @options.min_savings_percent)
 }
 
 // The claims above are written in terms of these definitions, which are never compiled.

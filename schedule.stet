@@ -5,6 +5,7 @@
 import ./count { Count }
 import ./findings { Effort, Findings }
 import ./meter { Meter }
+import ./report { Report, Turn }
 
 pub type Interval = Int where it >= 1
 
@@ -26,6 +27,13 @@ const size_spread = 4
 // rounds of this many, and the last of each waits a little longer.
 const trials_per_round = 4
 
+// A report is sudden if it took more than ten times as long for each byte as was known. The extra
+// part in a trillion keeps rounding in the sums from deciding about one that took just ten times.
+const sudden_factor = 10.0 * (1.0 + 1e-12)
+
+// A sudden report may have been a freak. This has its block's turn, and the speed from before it.
+pub data Doubt { turn: Turn, micros_per_byte: F64 }
+
 // Has a schedule for each of a kind's levels, listed by effort.
 pub type Scheduler { pub readonly interval: Interval, pub readonly schedules: List<Schedule> }
 
@@ -42,6 +50,8 @@ pub type Schedule {
   // The next trial fell due while the kind's mark held, so only the block that it would fall on can
   // be too large for it.
   pub readonly is_owed: Bool = false,
+  // The first sudden report that no retest has settled. Reports change this, and nothing else here.
+  pub readonly doubt: Doubt? = none,
 }
 
 pub fn Schedule.new() -> Schedule { Schedule {} }
@@ -80,7 +90,7 @@ fn Scheduler.is_due(self, effort: Effort, size: Size, findings: [Findings], link
   schedule = @schedules[effort]
   if not schedule.has_waited(size, @gap()) { return false }
   if schedule.is_owed { return true }
-  schedule.has_waited(size, schedule.spacing(@gap(), slowdown_of(effort, findings, link)))
+  schedule.has_waited(size, schedule.spacing(@gap(), schedule.slowdown(effort, findings, link)))
 }
 
 // `spacing` is how many bytes must pass between two trials, for each byte of the earlier one, or of
@@ -100,7 +110,7 @@ fn Schedule.spacing(self, gap: Count, slowdown: Slowdown) -> Count {
   gap.saturating_mul(slowdown).saturating_add(extra)
 }
 
-fn slowdown_of(effort: Effort, findings: [Findings], link: Meter) -> Slowdown {
+fn Schedule.slowdown(self, effort: Effort, findings: [Findings], link: Meter) -> Slowdown {
   proved require effort < findings.size
 
   if not link.is_measured() { return 1 }
@@ -119,7 +129,7 @@ fn slowdown_of(effort: Effort, findings: [Findings], link: Meter) -> Slowdown {
 
   // A sudden report mustn't put off the retest that would show whether it was a freak.
   var micros = own.compress_micros
-  if findings[effort].doubt is some(doubt) { micros = min(micros, doubt.micros_per_byte) }
+  if @doubt is some(doubt) { micros = min(micros, doubt.micros_per_byte) }
 
   cost = micros + output * per_byte
   if cost <= cheapest { 1 } else { (cost / cheapest).round().to_int_clamped(1, max_slowdown) }
@@ -176,6 +186,30 @@ fn Schedule.note_skip(edit self, size: Size) {
   @largest_since = max(@largest_since, size)
 }
 
+// `known` has the level's speed from just before this report.
+pub fn Scheduler.note_report(edit self, effort: Effort, report: Report, known: Meter) {
+  proved require effort < @schedules.size
+
+  edit schedule = @schedules[effort]
+  if schedule.doubt is some(doubt) {
+    // An earlier trial that's reported late isn't the next retest, and nor is the sudden block.
+    if report.is_trial and report.turn.is_after(doubt.turn) { schedule.doubt = none }
+  } else if is_sudden(report, known) {
+    schedule.doubt = Doubt { turn: report.turn, micros_per_byte: known.micros_per_byte() }
+  }
+}
+
+// A level that's known to take no time has only been too quick for the clock, so the report that
+// first shows its cost is believed.
+fn is_sudden(report: Report, known: Meter) -> Bool {
+  claim if known.micros == 0.0 { not result }
+
+  report.input > 0
+    and known.is_measured()
+    and known.micros > 0.0
+    and F64(report.took.micros()) > sudden_factor * F64(report.input) * known.micros_per_byte()
+}
+
 // Claims about retests are written in terms of these definitions, which are never compiled.
 
 pub spec fn Scheduler.exact_gap(self) -> Int { @interval * @schedules.size }
@@ -205,6 +239,10 @@ pub spec fn Scheduler.has_counted(
         @exact_gap(),
       )
     }
+}
+
+pub spec fn Schedule.has_same_counts(self, other: Schedule) -> Bool {
+  identical(self, Schedule { ..other, doubt: @doubt })
 }
 
 pub spec fn Schedule.allows_trial(self, size: Int, gap: Int) -> Bool {

@@ -14,6 +14,7 @@ import ./findings { Effort, Findings }
 import ./meter { Meter }
 import ./pipeline { Work }
 import ./profile { Decision, Profile }
+import ./report { Report, Turn }
 import ./schedule { Schedule }
 
 pub type Interval = schedule.Interval
@@ -100,16 +101,14 @@ pub type Chooser<Level: Owned + Copy + Equal> {
   claim every pub method except [record_block] { identical(@recent_blocks, old @recent_blocks) }
   claim every pub method except [record_block] {
     every kind: Text {
-      every level in @levels {
-        identical(@found(kind, level), (old self).found(kind, level))
-      }
+      every level in @levels { @knows_the_same(old self, kind, level) }
     }
   }
   claim every pub method except [record_send] { identical(@link, old @link) }
   claim every pub method except [choose] { @blocks_chosen == old @blocks_chosen }
   claim every pub method except [choose, record_block] { identical(@backlog, old @backlog) }
   claim every pub method except [choose] {
-    every kind: Text { @has_same_schedules(old self, kind) }
+    every kind: Text { @has_same_counts(old self, kind) }
   }
   claim every pub method except [mark_compressed, unmark_compressed] {
     every kind: Text { @is_marked(kind) == (old self).is_marked(kind) }
@@ -217,7 +216,7 @@ pub fn Chooser.choose(edit self, kind: Str, size: Size, queues: Queues) -> Choic
     )
   }
 
-  claim every other: Text { other == kind or @has_same_schedules(old self, other) }
+  claim every other: Text { other == kind or @has_same_counts(old self, other) }
 
   // The block joins the queue at its chosen level's price, or else at that of recent blocks.
   claim @backlog.has_pushed(
@@ -279,8 +278,7 @@ pub fn Chooser.record_block(edit self, choice: Choice<Level>, output: Size, took
   // It says nothing about any other kind or level.
   claim every kind: Text {
     every level in @levels {
-      (kind == choice.kind and choice.level == level)
-        or identical(@found(kind, level), (old self).found(kind, level))
+      (kind == choice.kind and choice.level == level) or @knows_the_same(old self, kind, level)
     }
   }
 
@@ -293,8 +291,9 @@ pub fn Chooser.record_block(edit self, choice: Choice<Level>, output: Size, took
   @recent_blocks.add(choice.size, output, took, :promptly)
   @backlog.finish(choice.number, output)
   if effort is some(used) {
-    edit learned = @profile_for(choice.kind)
-    learned.learn(used, choice.reason, choice.number, @blocks_chosen, choice.size, output, took)
+    turn = Turn(choice.number, @blocks_chosen)
+    report = Report { turn, is_trial: choice.reason is :trial, input: choice.size, output, took }
+    @profile_for(choice.kind).learn(used, report)
   }
 }
 
@@ -442,8 +441,16 @@ spec fn Chooser.expected_work(self, kind: Str, size: Size, level: Level?) -> Wor
   }
 }
 
-spec fn Chooser.has_same_schedules(self, before: Chooser<Level>, kind: Str) -> Bool {
-  every level in @levels { @schedule(kind, level) == before.schedule(kind, level) }
+// Whether all that reports have shown of one level on one kind is as it was.
+spec fn Chooser.knows_the_same(self, before: Chooser<Level>, kind: Str, level: Level) -> Bool {
+  identical(@found(kind, level), before.found(kind, level))
+    and identical(@schedule(kind, level).doubt, before.schedule(kind, level).doubt)
+}
+
+spec fn Chooser.has_same_counts(self, before: Chooser<Level>, kind: Str) -> Bool {
+  every level in @levels {
+    @schedule(kind, level).has_same_counts(before.schedule(kind, level))
+  }
 }
 
 // Whether `level` is predicted to deliver the block sooner than `other`, or as soon and with no
