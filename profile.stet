@@ -49,7 +49,7 @@ pub fn Profile.is_incompressible(self) -> Bool {
 }
 
 // Returns none for a level that hasn't been measured on this kind.
-pub fn Profile.work(self, effort: Effort?, size: Size) -> Work? {
+pub inline fn Profile.work(self, effort: Effort?, size: Size) -> Work? {
   claim if result is some(work) { work.is_never_negative() }
 
   if effort is some(chosen) {

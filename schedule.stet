@@ -80,7 +80,13 @@ pub fn Scheduler.due_trial(self, size: Size, findings: [Findings], link: Meter) 
   none
 }
 
-fn Scheduler.is_due(self, effort: Effort, size: Size, findings: [Findings], link: Meter) -> Bool {
+inline fn Scheduler.is_due(
+  self,
+  effort: Effort,
+  size: Size,
+  findings: [Findings],
+  link: Meter,
+) -> Bool {
   proved require effort < @schedules.size and findings.size == @schedules.size
 
   claim if result { @schedules[effort].allows_trial(size, @exact_gap()) }
