@@ -37,7 +37,7 @@ pub fn Meter.add(edit self, input: Size, output: Size, took: Duration, fading: F
 // This is for a caller that has a sum of its own to fade by the same share.
 pub fn Meter.fade_and_add(edit self, kept: F64, input: Size, output: Size, took: Duration) {
   require took >= 0s
-  proved require 0.875 <= kept <= 1.0
+  proved require 0.875 <= kept <= 1.0, input > 0 or kept == 1.0
 
   claim @is_measured() == (input > 0 or (old self).is_measured())
 
