@@ -1,37 +1,31 @@
 // Kinds whose blocks repeat in a cycle, which evenly spaced trials could keep in step with.
 import shrinkorsend { Choice, Chooser, Options }
-import ./helpers { block, idle }
-import ./one_level { after_one_trial, blocks_before_retest, trial_numbers }
+import ./helpers { block, idle, next_retest, send_block, trial_numbers }
+import ./one_level { after_one_trial }
 
 // The link sends 10 MB/s. A level takes 2,500 µs, and leaves a tenth of a block that shrinks.
-fn run(
+fn send_table(
   edit chooser: Chooser<Text>,
   count: Size,
   does_shrink: fn(Int) -> Bool,
 ) -> List<Choice<Text>> {
-  var choices = List<Choice<Text>>()
-  for _ in 0..count {
-    choice = chooser.choose("table", block, idle)
-    is_compressed = choice.level is not none
-    output = if is_compressed and does_shrink(choice.number) { block / 10 } else { block }
-    chooser.record_block(choice, output, if is_compressed { 2500us } else { 0s })
-    chooser.record_send(output, output / 10 * 1us)
-    choices.push(choice)
-  }
-
-  choices
+  List.filled_by(count, _ => {
+    send_block(edit chooser, "table", block, 10, choice => {
+      (if does_shrink(choice.number) { block / 10 } else { block }, 2500us)
+    })
+  })
 }
 
 test "the fourth trial gets out of step with every 11th block, which doesn't shrink" {
   var chooser = Chooser<Text>.new(["fast"])
-  choices = run(edit chooser, 11_000, number => number % 11 != 1)
+  choices = send_table(edit chooser, 11_000, number => number % 11 != 1)
   expect trial_numbers(choices) == [1, 34, 67, 101]
   expect choices[101..].all(choice => choice.level == "fast")
 }
 
 test "every fourth trial waits one block longer" {
   var chooser = Chooser<Text>.new(["fast"])
-  expect trial_numbers(run(edit chooser, 267, _ => false))
+  expect trial_numbers(send_table(edit chooser, 267, _ => false))
     == [1, 34, 67, 101, 134, 167, 200, 234, 267]
 }
 
@@ -43,13 +37,13 @@ test "whatever the cycle, unlucky first trials don't keep a kind from being comp
   // Each level's first trial falls on a block that doesn't shrink.
   var chooser = Chooser<Text>.new(levels, Options { retest_interval })
   four_rounds = 4 * (retest_interval * levels.size + 2)
-  choices = run(edit chooser, four_rounds, number => (number - 1) % cycle >= levels.size)
+  choices = send_table(edit chooser, four_rounds, number => (number - 1) % cycle >= levels.size)
   expect choices.any(choice => choice.level is not none and choice.reason is :earliest)
 }
 
 // How many blocks go by before each of the second to fifth trials, none of which is reported.
-fn next_waits(edit chooser: Chooser<Text>) -> List<Int?> {
-  List.filled_by(4, _ => blocks_before_retest(edit chooser, 10_000))
+fn next_waits(edit chooser: Chooser<Text>) -> List<Int> {
+  List.filled_by(4, _ => next_retest(edit chooser).blocks_before)
 }
 
 test "a trial counts once it's chosen, and a report or another kind's trial doesn't" {
@@ -73,26 +67,26 @@ test "the fourth trial waits no longer if its n is 1000" {
 
 fn after_three_trials() -> Chooser<Text> {
   var chooser = after_one_trial()
-  for _ in 0..2 { expect blocks_before_retest(edit chooser, 10_000) == 320 }
+  for _ in 0..2 { expect next_retest(edit chooser).blocks_before == 320 }
   chooser
 }
 
 test "the fourth trial's longer wait goes by a quarter of a large block too" {
   var chooser = after_three_trials()
   _ = chooser.choose("text", block, idle)
-  expect blocks_before_retest(edit chooser, 10_000) == (321 * block / 4 - block) / 10_000
+  expect next_retest(edit chooser).blocks_before == (321 * block / 4 - block) / 10_000
 }
 
 test "under a mark, the fourth trial is only owed after its longer wait" {
   var chooser = Chooser<Text>.new(["fast"])
-  _ = run(edit chooser, 67, _ => false)
+  _ = send_table(edit chooser, 67, _ => false)
   chooser.mark_compressed("table")
 
   // Once it's owed, it may have an eighth of the bytes since the third, like any other.
   (marked, size, is_trial) =
     each((33, 4_700_000, false), (34, 4_857_142, true), (34, 4_857_143, false))
 
-  _ = run(edit chooser, marked, _ => false)
+  _ = send_table(edit chooser, marked, _ => false)
   chooser.unmark_compressed("table")
   expect (chooser.choose("table", size, idle).reason is :trial) == is_trial
 }

@@ -36,3 +36,39 @@ pub fn trained(send_time: Duration, options: Options = Options {}) -> Chooser<Te
   for _ in 0..2 { _ = run_block(edit chooser, "text", compress_text) }
   chooser
 }
+
+// Runs a block while nothing is queued, and reports both it and its send. `compress` gives the
+// output and the time of one that gets a level. Passing through takes no time.
+pub fn send_block(
+  edit chooser: Chooser<Text>,
+  kind: Str,
+  size: Size,
+  link_megabytes_per_second: Int,
+  compress: fn(Choice<Text>) -> (Size, Duration),
+) -> Choice<Text> {
+  choice = chooser.choose(kind, size, idle)
+  (output, took) = if choice.level is none { (size, 0s) } else { compress(choice) }
+  chooser.record_block(choice, output, took)
+  chooser.record_send(output, output / link_megabytes_per_second * 1us)
+  choice
+}
+
+pub data Retest { choice: Choice<Text>, blocks_before: Int }
+
+// Chooses for blocks of "text", and reports none of them, until one is a trial.
+pub fn next_retest(edit chooser: Chooser<Text>, size: Size = 10_000) -> Retest {
+  for blocks_before in 0..100_000 {
+    choice = chooser.choose("text", size, idle)
+    if choice.reason is :trial { return Retest { choice, blocks_before } }
+  }
+
+  panic("no retest came")
+}
+
+pub fn trial_numbers(choices: [Choice<Text>]) -> List<Int> {
+  choices.filter(choice => choice.reason is :trial).map(choice => choice.number)
+}
+
+pub fn describe(choices: [Choice<Text>]) -> Text {
+  choices.map(choice => "{choice.level else "passed"} {choice.reason}").join(", ")
+}

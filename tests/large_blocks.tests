@@ -1,9 +1,8 @@
-import shrinkorsend { Queues }
-import ./helpers { idle }
-import ./one_level { after_one_trial, blocks_before_retest, send_blocks, slowly, trial_numbers }
+import ./helpers { busy_link, idle, next_retest, trial_numbers }
+import ./one_level { after_one_trial, halve_blocks, slowly }
 
 test "a level that's a hundred times too slow isn't retested on the one huge block" {
-  choices = send_blocks(
+  choices = halve_blocks(
     1000,
     number => if number == 500 { 100_000_000 } else { 10_000 },
     choice => choice.size * 995 / 10_000 * 1us,
@@ -15,7 +14,7 @@ test "a level that's a hundred times too slow isn't retested on the one huge blo
 
 // The trials among 500 blocks, of which all but the first have one size.
 fn trials_with_sizes(first: Size, rest: Size) -> List<Int> {
-  trial_numbers(send_blocks(500, number => if number == 1 { first } else { rest }, slowly))
+  trial_numbers(halve_blocks(500, number => if number == 1 { first } else { rest }, slowly))
 }
 
 test "when blocks grow over fourfold, the wait goes by a quarter of their size" {
@@ -23,7 +22,7 @@ test "when blocks grow over fourfold, the wait goes by a quarter of their size" 
 }
 
 test "a large block lengthens the wait that it falls in, and not the next" {
-  choices = send_blocks(8300, number => if number == 2 { 1_000_000 } else { 10_000 }, slowly)
+  choices = halve_blocks(8300, number => if number == 2 { 1_000_000 } else { 10_000 }, slowly)
   expect trial_numbers(choices) == [1, 7903, 8224]
 }
 
@@ -34,18 +33,18 @@ test "after a trial on fewer than 4,096 bytes, the wait goes by its size alone" 
 
 test "the quarter is neither rounded nor cut short, up to the largest size" {
   var chooser = after_one_trial()
-  expect blocks_before_retest(edit chooser, each(40_001, 40_003, (1 << 56) - 1, 1 << 56)) == 80
+  expect next_retest(edit chooser, each(40_001, 40_003, (1 << 56) - 1, 1 << 56)).blocks_before == 80
 }
 
 test "a large block lengthens the wait even if it went to that level" {
   var chooser = after_one_trial()
-  choice = chooser.choose("text", 1_000_000, Queues { link: 100_000_000 })
+  choice = chooser.choose("text", 1_000_000, busy_link)
   expect choice.level == "half" and choice.reason == :earliest
-  expect blocks_before_retest(edit chooser, 10_000) == 8000
+  expect next_retest(edit chooser).blocks_before == 8000
 }
 
 test "another kind's large block doesn't lengthen the wait" {
   var chooser = after_one_trial()
   for _ in 0..2 { _ = chooser.choose("video", 1_000_000, idle) }
-  expect blocks_before_retest(edit chooser, 10_000) == 320
+  expect next_retest(edit chooser).blocks_before == 320
 }

@@ -1,33 +1,21 @@
 // Kinds that are marked as already compressed.
 import shrinkorsend { Choice, Chooser, Queues, Totals, Waits }
-import ./helpers { block, compress_text, idle, run_block, trained }
-import ./one_level { trial_numbers }
+import ./helpers {
+  block, compress_text, describe, idle, run_block, send_block, trained, trial_numbers,
+}
 
 const levels: List<Text> = ["fast", "middle", "best"]
 
-// Runs blocks of 10,000 bytes that no level shrinks, over a link of 100 MB/s. Each is reported and
-// sent before the next is chosen.
-fn run(edit chooser: Chooser<Text>, kind: Str, count: Size) -> List<Choice<Text>> {
-  var choices = List<Choice<Text>>()
-  for _ in 0..count {
-    choice = chooser.choose(kind, 10_000, idle)
-    chooser.record_block(choice, 10_000, if choice.level is none { 0s } else { 100us })
-    chooser.record_send(10_000, 100us)
-    choices.push(choice)
-  }
-
-  choices
-}
-
-pub fn describe(choices: [Choice<Text>]) -> Text {
-  choices.map(choice => "{choice.level else "passed"} {choice.reason}").join(", ")
+// Runs blocks of 10,000 bytes that no level shrinks, over a link of 100 MB/s.
+fn send_noise(edit chooser: Chooser<Text>, kind: Str, count: Size) -> List<Choice<Text>> {
+  List.filled_by(count, _ => send_block(edit chooser, kind, 10_000, 100, _ => (10_000, 100us)))
 }
 
 fn after_marked_video() -> Chooser<Text> {
   var chooser = Chooser<Text>.new(levels)
   chooser.mark_compressed("video")
   expect chooser.is_incompressible("video")
-  for at, choice in run(edit chooser, "video", 1000) {
+  for at, choice in send_noise(edit chooser, "video", 1000) {
     expect choice.level is none and choice.reason == :incompressible and choice.number == at + 1
   }
 
@@ -46,17 +34,17 @@ test "a kind that's marked from the start is passed through, and counts like any
 test "a mark leaves other kinds their trials" {
   var chooser = after_marked_video()
   expect not chooser.is_incompressible("logs")
-  expect describe(run(edit chooser, "logs", 3)) == "fast trial, middle trial, best trial"
-  expect describe(run(edit chooser, "video", 1)) == "passed incompressible"
+  expect describe(send_noise(edit chooser, "logs", 3)) == "fast trial, middle trial, best trial"
+  expect describe(send_noise(edit chooser, "video", 1)) == "passed incompressible"
 }
 
 test "first trials come once the mark is off" {
   var chooser = after_marked_video()
   chooser.unmark_compressed("video")
   expect not chooser.is_incompressible("video")
-  expect describe(run(edit chooser, "video", 3)) == "fast trial, middle trial, best trial"
+  expect describe(send_noise(edit chooser, "video", 3)) == "fast trial, middle trial, best trial"
   expect chooser.is_incompressible("video")
-  expect describe(run(edit chooser, "video", 1)) == "passed incompressible"
+  expect describe(send_noise(edit chooser, "video", 1)) == "passed incompressible"
 }
 
 test "taking the mark off once is enough, however often it was put on" {
@@ -64,23 +52,23 @@ test "taking the mark off once is enough, however often it was put on" {
   for _ in 0..each(0, 1, 2) { chooser.mark_compressed("video") }
   chooser.unmark_compressed("video")
   expect not chooser.is_incompressible("video")
-  expect describe(run(edit chooser, "video", 1)) == "fast trial"
+  expect describe(send_noise(edit chooser, "video", 1)) == "fast trial"
 }
 
 // The first three trials, if blocks from 11 to `last_marked` have the mark.
 fn trials_with_mark_until(last_marked: Size) -> List<Int> {
   var chooser = Chooser<Text>.new(["fast"])
-  var choices = run(edit chooser, "video", 10)
+  var choices = send_noise(edit chooser, "video", 10)
   chooser.mark_compressed("video")
-  choices += run(edit chooser, "video", last_marked - 10)
+  choices += send_noise(edit chooser, "video", last_marked - 10)
   chooser.unmark_compressed("video")
-  choices += run(edit chooser, "video", 180 - last_marked)
+  choices += send_noise(edit chooser, "video", 180 - last_marked)
   trial_numbers(choices)
 }
 
 test "marked blocks count toward retests, which wait for the mark to come off" {
   var never_marked = Chooser<Text>.new(["fast"])
-  expect trial_numbers(run(edit never_marked, "video", 180)) == [1, 66, 131]
+  expect trial_numbers(send_noise(edit never_marked, "video", 180)) == [1, 66, 131]
   expect trials_with_mark_until(each(10, 50)) == [1, 66, 131]
   expect trials_with_mark_until(100) == [1, 101, 166]
 }
@@ -95,7 +83,7 @@ test "a block that was chosen before the mark is reported as usual" {
   chooser.record_block(first, 10_050, 800us)
   expect chooser.totals.bytes_saved() == -50
   chooser.unmark_compressed("video")
-  expect describe(run(edit chooser, "video", 2)) == "middle trial, best trial"
+  expect describe(send_noise(edit chooser, "video", 2)) == "middle trial, best trial"
   expect chooser.predict("video", 10_000, idle, "fast")?.compress_time == 800us
 }
 
@@ -122,17 +110,17 @@ test "a kind that's known to shrink is predicted to, with a mark or without" {
 // The only level's retest fell due at block 66, under a mark that's still on.
 fn with_retest_due() -> Chooser<Text> {
   var chooser = Chooser<Text>.new(["fast"])
-  _ = run(edit chooser, "video", 10)
+  _ = send_noise(edit chooser, "video", 10)
   chooser.mark_compressed("video")
-  _ = run(edit chooser, "video", 56)
+  _ = send_noise(edit chooser, "video", 56)
   chooser
 }
 
 test "retests that fell due skip empty blocks, and go by least effort" {
   var chooser = Chooser<Text>.new(levels)
-  _ = run(edit chooser, "video", 3)
+  _ = send_noise(edit chooser, "video", 3)
   chooser.mark_compressed("video")
-  _ = run(edit chooser, "video", 1000)
+  _ = send_noise(edit chooser, "video", 1000)
   chooser.unmark_compressed("video")
   expect describe([0, 10_000, 0, 10_000, 1].map(size => chooser.choose("video", size, idle)))
     == "passed incompressible, fast trial, passed incompressible, middle trial, best trial"
@@ -147,16 +135,16 @@ test "a retest that fell due isn't lost to a large block or a faster link under 
   }
 
   chooser.unmark_compressed("video")
-  expect describe(run(edit chooser, "video", 2)) == "fast trial, passed incompressible"
+  expect describe(send_noise(edit chooser, "video", 2)) == "fast trial, passed incompressible"
 }
 
 test "a large block under the mark puts off a retest that hadn't fallen due" {
   var chooser = Chooser<Text>.new(["fast"])
-  _ = run(edit chooser, "video", 65)
+  _ = send_noise(edit chooser, "video", 65)
   chooser.mark_compressed("video")
   _ = chooser.choose("video", 100 * block, idle)
   chooser.unmark_compressed("video")
-  expect trial_numbers(run(edit chooser, "video", 100)).is_empty()
+  expect trial_numbers(send_noise(edit chooser, "video", 100)).is_empty()
 }
 
 test "a retest that fell due skips a block that would give it more than its share" {

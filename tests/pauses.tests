@@ -1,11 +1,11 @@
 import random
 import shrinkorsend { Choice, Chooser, Options, Queues }
-import ./helpers { busy_link, idle }
-import ./one_level { after_one_trial, blocks_before_retest, send_blocks, slowly, trial_numbers }
+import ./helpers { busy_link, idle, next_retest, trial_numbers }
+import ./one_level { after_one_trial, halve_blocks, slowly }
 
 // Blocks of 64 kB take 160 µs to compress, apart from those that take a second.
 fn send_with_pauses(count: Size, is_paused: fn(Int) -> Bool) -> List<Choice<Text>> {
-  send_blocks(count, _ => 64_000, choice => if is_paused(choice.number) { 1s } else { 160us })
+  halve_blocks(count, _ => 64_000, choice => if is_paused(choice.number) { 1s } else { 160us })
 }
 
 test "after one pause, a good level is back in use within a few dozen blocks" {
@@ -22,7 +22,7 @@ test "a level that really has slowed gets just one early retest" {
 // The trials among blocks of 10 kB, if the first retest takes this long and not 950 µs.
 fn trials_with_retest(count: Size, took: Duration) -> List<Int> {
   trial_numbers(
-    send_blocks(
+    halve_blocks(
       count,
       _ => 10_000,
       choice => {
@@ -43,14 +43,14 @@ test "a pause in a level's first trial is believed" {
 
 test "a report isn't sudden if its level was known to take no time at all" {
   choices =
-    send_blocks(200, _ => 10_000, choice => if choice.number == 1 { 0s } else { slowly(choice) })
+    halve_blocks(200, _ => 10_000, choice => if choice.number == 1 { 0s } else { slowly(choice) })
   expect choices[1].level == "half" and choices[1].reason == :earliest
   expect trial_numbers(choices) == [1, 195]
 }
 
 test "a report can be sudden if its level was known to take even a microsecond" {
   choices =
-    send_blocks(40, _ => 10_000, choice => if choice.number == 1 { 1us } else { slowly(choice) })
+    halve_blocks(40, _ => 10_000, choice => if choice.number == 1 { 1us } else { slowly(choice) })
   expect trial_numbers(choices) == [1, 35]
 }
 
@@ -61,40 +61,36 @@ fn use_level(edit chooser: Chooser<Text>) -> Choice<Text> {
   choice
 }
 
-fn next_retest(edit chooser: Chooser<Text>) -> Choice<Text> {
-  loop {
-    choice = chooser.choose("text", 10_000, idle)
-    if choice.reason is :trial { return choice }
-  }
-}
-
 test "the speed from before the first sudden report is used until a retest is reported" {
   var chooser = after_one_trial()
   for took in [1s, 100s] { chooser.record_block(use_level(edit chooser), 5000, took) }
-  for wait in [320, 320, 321] { expect blocks_before_retest(edit chooser, 10_000) == wait }
+  for wait in [320, 320, 321] { expect next_retest(edit chooser).blocks_before == wait }
 }
 
 test "the present speed is used if it has become the quicker" {
   var chooser = after_one_trial()
   chooser.record_block(use_level(edit chooser), 5000, 1s)
   for _ in 0..200 { chooser.record_block(use_level(edit chooser), 5000, 150us) }
-  expect blocks_before_retest(edit chooser, 10_000) == 64
+  expect next_retest(edit chooser).blocks_before == 64
 }
 
 test "the retest that settles the matter is never sudden itself" {
   var chooser = after_one_trial()
-  for took in [10ms, 24h] { chooser.record_block(next_retest(edit chooser), 5000, took) }
-  expect next_retest(edit chooser).number == 643 + 32_001
+  for took in [10ms, 24h] {
+    chooser.record_block(next_retest(edit chooser).choice, 5000, took)
+  }
+
+  expect next_retest(edit chooser).choice.number == 643 + 32_001
 }
 
 test "neither an earlier trial's late report nor a repeat of the sudden one settles the matter" {
   var chooser = after_one_trial()
-  earlier = next_retest(edit chooser)
-  sudden = next_retest(edit chooser)
+  earlier = next_retest(edit chooser).choice
+  sudden = next_retest(edit chooser).choice
   chooser.record_block(sudden, 5000, 1s)
   (choice, took) = each((earlier, 950us), (sudden, 1s))
   chooser.record_block(choice, 5000, took)
-  expect blocks_before_retest(edit chooser, 10_000) == 321  // This is the fourth trial.
+  expect next_retest(edit chooser).blocks_before == 321  // This is the fourth trial.
 }
 
 test "a retest settles the matter even if a later block was reported first, but replaces nothing" {
@@ -104,27 +100,27 @@ test "a retest settles the matter even if a later block was reported first, but 
   chooser.record_block(chooser.choose("text", 10_000, idle), 5000, 950us)
   sudden = chooser.choose("text", 10_000, busy_link)
   chooser.record_block(sudden, 5000, 100ms)
-  retest = next_retest(edit chooser)
+  retest = next_retest(edit chooser).choice
   later = chooser.choose("text", 10_000, busy_link)
   expect sudden.level == "half" and retest.number == 323 and later.level == "half"
 
   in_order = if is_retest_first { [retest, later] } else { [later, retest] }
   for choice in in_order { chooser.record_block(choice, 5000, 950us) }
   expect chooser.predict("text", 10_000, idle, "half")?.compress_time == compress_time
-  expect next_retest(edit chooser).number == next
+  expect next_retest(edit chooser).choice.number == next
 }
 
 test "a retest that's built by hand counts as the latest, and so settles the matter" {
   var chooser = after_one_trial()
   by_hand = Choice<Text> { kind: "text", size: 10_000, level: "half", reason: :trial }
   for _ in 0..2 { chooser.record_block(by_hand, 5000, 19_950us) }
-  expect blocks_before_retest(edit chooser, 10_000) == 32 * 200
+  expect next_retest(edit chooser).blocks_before == 32 * 200
 }
 
 test "an empty block's report isn't sudden" {
   var chooser = after_one_trial()
   chooser.record_block(Choice { kind: "text", size: 0, level: "half", reason: :earliest }, 0, 19ms)
-  expect blocks_before_retest(edit chooser, 10_000) == 32 * 200
+  expect next_retest(edit chooser).blocks_before == 32 * 200
 }
 
 test "rounding doesn't make just ten times as long sudden, however many reports came before" {
@@ -132,7 +128,7 @@ test "rounding doesn't make just ten times as long sudden, however many reports 
   for _ in 0..each(1..100) { chooser.record_block(use_level(edit chooser), 5000, 950us) }
   took = each(9500us, 9501us)
   chooser.record_block(use_level(edit chooser), 5000, took)
-  expect (blocks_before_retest(edit chooser, 10_000) == 320) == (took > 9500us)
+  expect (next_retest(edit chooser).blocks_before == 320) == (took > 9500us)
 }
 
 // Every level halves a block. The best one is worth using if the link is slow, and none is if it's

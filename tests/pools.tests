@@ -1,5 +1,6 @@
 import shrinkorsend { Choice, Chooser, Queues, Workers }
-import ./one_level { send_blocks, slowly, trial_numbers }
+import ./helpers { send_block, trial_numbers }
+import ./one_level { slowly }
 import ./queued { after_first_block, choice_of, eight_queued, size, waits_behind }
 
 test "queued work is shared evenly, and there's no wait for a worker that's free" {
@@ -107,6 +108,12 @@ test "the bottleneck goes by the present number of workers" {
 
 test "retests don't depend on the number of workers, even if it changes before every block" {
   turns: List<List<Workers>> = [[1], [8], [1, 8, 3, Int.max_value()]]
-  choices = send_blocks(700, _ => 10_000, slowly, workers: turns[each(0..3)])
+  workers = turns[each(0..3)]
+  var chooser = Chooser<Text>.new(["half"])
+  choices = List.filled_by(700, at => {
+    chooser.set_workers(workers[(at + 1) % workers.size])
+    send_block(edit chooser, "text", 10_000, 100, choice => (5000, slowly(choice)))
+  })
+
   expect trial_numbers(choices) == [1, 322, 643]
 }

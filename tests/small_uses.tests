@@ -1,7 +1,6 @@
 // Levels that are only chosen for a kind's small blocks.
 import shrinkorsend { Choice, Chooser, Queues }
-import ./one_level { blocks_before_retest }
-import ./helpers { block, idle }
+import ./helpers { block, idle, next_retest }
 
 data Trip {
   choice: Choice<Text>,
@@ -64,5 +63,5 @@ test "a block only puts its level's retest off if it's at least a quarter of the
   for _ in 2..42 { expect chooser.choose("text", 40_000, idle).level is none }
   choice = chooser.choose("text", size, Queues { link: 10_000_000 })
   expect choice.level == "fast" and choice.reason == :earliest
-  expect blocks_before_retest(edit chooser, 40_000) == retest - 43
+  expect next_retest(edit chooser, 40_000).blocks_before == retest - 43
 }

@@ -1,8 +1,6 @@
 // Marks on kinds that are reported to shrink.
 import shrinkorsend { Choice, Chooser }
-import ./helpers { busy_link, idle }
-import ./marks { describe }
-import ./one_level { blocks_before_retest }
+import ./helpers { busy_link, describe, idle, next_retest, send_block }
 
 // On a link of 1 MB/s, "logs" is marked just before or just after its first trial is reported.
 fn marked_at_first_trial(levels: List<Text>, output: Size) -> Chooser<Text> {
@@ -17,24 +15,15 @@ fn marked_at_first_trial(levels: List<Text>, output: Size) -> Chooser<Text> {
 }
 
 // Runs blocks of 10,000 bytes, of which a level leaves `left`.
-fn run(edit chooser: Chooser<Text>, count: Size, left: Size) -> List<Choice<Text>> {
-  var choices = List<Choice<Text>>()
-  for _ in 0..count {
-    choice = chooser.choose("logs", 10_000, idle)
-    (output, took) = if choice.level is none { (10_000, 0s) } else { (left, 100us) }
-    chooser.record_block(choice, output, took)
-    chooser.record_send(output, output * 1us)
-    choices.push(choice)
-  }
-
-  choices
+fn send_logs(edit chooser: Chooser<Text>, count: Size, left: Size) -> List<Choice<Text>> {
+  List.filled_by(count, _ => send_block(edit chooser, "logs", 10_000, 1, _ => (left, 100us)))
 }
 
 test "a mark gives way while a level saves enough, and holds again once none does" {
   var chooser = marked_at_first_trial(["fast"], 2000)
   expect not chooser.is_incompressible("logs")
   expect chooser.predict("logs", 10_000, idle, "fast")?.delivery == 2100us
-  for choice in run(edit chooser, 1000, 10_000) {
+  for choice in send_logs(edit chooser, 1000, 10_000) {
     expect describe([choice])
       == if choice.number <= 15 { "fast earliest" } else { "passed incompressible" }
   }
@@ -57,8 +46,8 @@ test "while a mark gives way, the kind's choices and retests are those of an unm
   var marked = marked_at_first_trial(["fast", "middle", "best"], 2000)
   var unmarked = copy marked
   unmarked.unmark_compressed("logs")
-  choices = run(edit marked, 1000, 2000)
-  expect choices == run(edit unmarked, 1000, 2000)
+  choices = send_logs(edit marked, 1000, 2000)
+  expect choices == send_logs(edit unmarked, 1000, 2000)
   expect choices.all(choice => choice.level is not none)
   expect choices[2..].any(choice => choice.reason is :trial)
 }
@@ -74,5 +63,5 @@ test "a block that's too large for an owed retest only puts it off by going to t
   by_hand = Choice<Text> { kind: "text", size: 10_000, level: "fast", reason: :earliest }
   chooser.record_block(by_hand, 2000, 100us)
   expect describe([chooser.choose("text", 1_000_000, queues)]) == large
-  expect blocks_before_retest(edit chooser, 10_000) == retest - 68
+  expect next_retest(edit chooser).blocks_before == retest - 68
 }
