@@ -1,53 +1,26 @@
 // Levels that are only chosen for a kind's small blocks.
-import shrinkorsend { Choice, Chooser, Queues }
+import shrinkorsend { Chooser, Queues }
 import ./helpers { block, idle, next_retest }
+import ./machine { Level, Machine, Outcome }
 
-data Trip {
-  choice: Choice<Text>,
-  output: Size,
-  compress_time: Duration,
-  compressed_at: Duration,
-  delivered_at: Duration,
-}
-
-fn send_time(bytes: Size) -> Duration { bytes / 50 * 1us }
-
-// How long 12,000 blocks take with `window` on their way. One in six is large, and the level takes
-// 300 µs to start.
+// How long 12,000 blocks take at 50 MB/s with `window` on their way. One in six is large, and the
+// level takes 300 µs to start.
 fn time_for_uneven_blocks(window: Size, paused: Int?) -> Duration {
-  var chooser = Chooser<Text>.new(["fast"]), trips = List<Trip>(), compressed = 0
-  var now = 0s, compressed_at = 0s, delivered_at = 0s
+  var machine = Machine { chooser: Chooser<Level>.new([:fast]), window }
   for at in 0..12_000 {
-    sent = max(at - window + 1, 0)
-    if trips.get(sent - 1) is some(trip) {
-      now = trip.delivered_at
-      chooser.record_send(trip.output, send_time(trip.output))
-    }
-
-    while trips.get(compressed) is some(trip) and trip.compressed_at <= now {
-      chooser.record_block(trip.choice, trip.output, trip.compress_time)
-      compressed += 1
-    }
-
-    queues = Queues {
-      processor: trips[compressed..].sum(trip => trip.choice.size),
-      link: trips[sent..compressed].sum(trip => trip.output),
-    }
-
     size = if at % 6 == 0 { block } else { 10_000 }
-    choice = chooser.choose("text", size, queues)
-    var output = size, compress_time = 0s
-    if choice.level is not none {
-      output = size / 4
-      compress_time = if choice.number == paused { 1s } else { 300us + size / 400 * 1us }
-    }
+    machine.send("text", size, choice => {
+      var output = size, compress_time = 0s
+      if choice.level is not none {
+        output = size / 4
+        compress_time = if choice.number == paused { 1s } else { 300us + size / 400 * 1us }
+      }
 
-    compressed_at = max(now, compressed_at) + compress_time
-    delivered_at = max(compressed_at, delivered_at) + send_time(output)
-    trips.push(Trip { choice, output, compress_time, compressed_at, delivered_at })
+      Outcome { output, compress_time, send_time: output / 50 * 1us }
+    })
   }
 
-  delivered_at
+  machine.done_at()
 }
 
 test "one pause doesn't shut a level out of the large blocks, however many are on their way" {

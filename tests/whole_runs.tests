@@ -1,4 +1,4 @@
-import ./machine { Level, Run, Setup, run, warm_up }
+import ./machine { Level, Machine, Setup, run, warm_up }
 
 const count = 1000
 
@@ -16,7 +16,7 @@ fn best_fixed_time(setup: Setup) -> Duration {
   best
 }
 
-fn Run.busy_percent(self, time: fn(machine.Trip) -> Duration) -> Int {
+fn Machine.busy_percent(self, time: fn(machine.Trip) -> Duration) -> Int {
   @trips[warm_up..].sum(trip => time(trip).micros()) * 100 / @time_after_warm_up().micros()
 }
 
