@@ -1,5 +1,6 @@
-// Laws about whole runs. Each makes any list of calls on a new Chooser, and claims something of
-// just what its user gave it and got back. The package's users can't import this file.
+// Laws that span several calls, or compare a chooser's answers before and after one. The first two
+// make any list of calls on a new Chooser, and each of the others makes a few particular calls.
+// The package's users can't import this file.
 
 import ./backlog
 import ./findings { Findings, shrank }
@@ -345,25 +346,16 @@ pub fn marks_change_no_prediction(
   if is_on { chooser.mark_compressed(marked) } else { chooser.unmark_compressed(marked) }
 }
 
-// If the kind had no mark, all that the chooser knows is as it was, and so are its answers. That
-// its later choices are the same too is left to the model in tests/.
-pub fn taking_a_mark_straight_off(
-  edit chooser: Chooser<Int>,
-  marked: Text,
-  kind: Text,
-  size: Size,
-  queues: Queues,
-  level: Int?,
-) {
+// If the kind had no mark, all that the chooser knows is as it was, and so are its answers. The law
+// above covers waits and predictions, and later choices are left to the model in tests/.
+pub fn taking_a_mark_straight_off(edit chooser: Chooser<Int>, marked: Text, kind: Text) {
   spec before = old chooser
   spec was_unmarked = not before.is_marked(marked)
 
   claim if was_unmarked { chooser.is_same_as(before) }
   claim chooser.totals == before.totals and chooser.bottleneck() == before.bottleneck()
-  claim chooser.waits(queues) == before.waits(queues)
   claim if was_unmarked {
     chooser.is_incompressible(kind) == before.is_incompressible(kind)
-      and chooser.predict(kind, size, queues, level) == before.predict(kind, size, queues, level)
   }
 
   chooser.mark_compressed(marked)

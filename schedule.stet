@@ -50,7 +50,7 @@ pub type Schedule {
   // The next trial fell due while the kind's mark held, so only the block that it would fall on can
   // be too large for it.
   pub readonly is_owed: Bool = false,
-  // The first sudden report that no retest has settled. Reports change this, and nothing else here.
+  // The first sudden report that no retest has settled. It's all that a report changes here.
   pub readonly doubt: Doubt? = none,
 }
 
@@ -80,6 +80,7 @@ pub fn Scheduler.due_trial(self, size: Size, findings: [Findings], link: Meter) 
   none
 }
 
+// This is inline because every block asks it of every level, and most stop at its first test.
 inline fn Scheduler.is_due(
   self,
   effort: Effort,

@@ -15,13 +15,13 @@ test "a tiny trial that's reported after a large one doesn't make the kind incom
   expect chooser.choose("text", block, idle).level == "fast"
 }
 
-// Only the marked block takes any time, so a predicted time shows that its report still counts.
+// Only the timed block takes any time, so a predicted time shows that its report still counts.
 test "in whatever order reports come, only a trial on a later block can erase one" (seed: u32) {
   var rng = random.new(seed)
   var chooser = Chooser<Int>.new([1, 9], Options { retest_interval: 1 })
   var choices = List<Choice<Int>>(), unreported = List<Size>(), is_remembered = false
   chooser.record_send(1, 1s)
-  marked = each(0..12)
+  timed = each(0..12)
 
   for _ in 0..60 {
     if unreported.is_empty() or rng.below(2) == 0 {
@@ -32,11 +32,11 @@ test "in whatever order reports come, only a trial on a later block can erase on
 
     at = unreported.remove(rng.below(unreported.size))
     choice = choices[at]
-    chooser.record_block(choice, rng.below(2 * choice.size), if at == marked { 1s } else { 0s })
+    chooser.record_block(choice, rng.below(2 * choice.size), if at == timed { 1s } else { 0s })
 
-    level = choices.get(marked)?.level else continue
-    if at == marked { is_remembered = true }
-    if at > marked and choice.reason is :trial and choice.level == level { is_remembered = false }
+    level = choices.get(timed)?.level else continue
+    if at == timed { is_remembered = true }
+    if at > timed and choice.reason is :trial and choice.level == level { is_remembered = false }
     if is_remembered {
       expect chooser.predict("text", block, idle, level) is some(next) and next.compress_time > 0s
     }

@@ -1,7 +1,8 @@
 // Kinds that are marked as already compressed.
 import shrinkorsend { Choice, Chooser, Queues, Totals, Waits }
 import ./helpers {
-  block, compress_text, describe, idle, run_block, send_block, trained, trial_numbers,
+  block, busy_link, compress_text, describe, idle, next_retest, run_block, send_block, trained,
+  trial_numbers,
 }
 
 const levels: List<Text> = ["fast", "middle", "best"]
@@ -96,17 +97,6 @@ test "a queued block keeps its price, and a marked one queues behind it" {
   expect chooser.waits(Queues { processor: 2 * block }) == Waits { processor: 100ms, link: 1350ms }
 }
 
-test "a kind that's known to shrink is predicted to, with a mark or without" {
-  var chooser = trained(1s)
-  chooser.mark_compressed("text")
-  if each(false, true) { chooser.unmark_compressed("text") }
-  expect not chooser.is_incompressible("text")
-  expect chooser.predict("text", block, idle, none)?.delivery == 1s
-  expect chooser.predict("text", block, idle, "fast")?.delivery == 510ms
-  expect chooser.predict("text", block, idle, "best")?.delivery == 350ms
-  expect describe([run_block(edit chooser, "text", compress_text)]) == "best earliest"
-}
-
 // The only level's retest fell due at block 66, under a mark that's still on.
 fn with_retest_due() -> Chooser<Text> {
   var chooser = Chooser<Text>.new(["fast"])
@@ -160,6 +150,69 @@ test "a retest that fell due skips a block that would give it more than its shar
   expect describe([size, 10_000].map(next => chooser.choose("video", next, idle))) == reasons
 }
 
+// The rest are marks that give way, since their kinds are reported to shrink.
+
+test "a kind that's known to shrink is predicted to, with a mark or without" {
+  var chooser = trained(1s)
+  chooser.mark_compressed("text")
+  if each(false, true) { chooser.unmark_compressed("text") }
+  expect not chooser.is_incompressible("text")
+  expect chooser.predict("text", block, idle, none)?.delivery == 1s
+  expect chooser.predict("text", block, idle, "fast")?.delivery == 510ms
+  expect chooser.predict("text", block, idle, "best")?.delivery == 350ms
+  expect describe([run_block(edit chooser, "text", compress_text)]) == "best earliest"
+}
+
+// On a link of 1 MB/s, "logs" is marked just before or just after its first trial is reported.
+fn marked_at_first_trial(names: List<Text>, output: Size) -> Chooser<Text> {
+  var chooser = Chooser<Text>.new(names)
+  chooser.record_send(1_000_000, 1s)
+  trial = chooser.choose("logs", 10_000, idle)
+  is_marked_first = each(true, false)
+  if is_marked_first { chooser.mark_compressed("logs") }
+  chooser.record_block(trial, output, 100us)
+  if not is_marked_first { chooser.mark_compressed("logs") }
+  chooser
+}
+
+// Runs blocks of 10,000 bytes, of which a level leaves `left`.
+fn send_logs(edit chooser: Chooser<Text>, count: Size, left: Size) -> List<Choice<Text>> {
+  List.filled_by(count, _ => send_block(edit chooser, "logs", 10_000, 1, _ => (left, 100us)))
+}
+
+test "a mark gives way while a level saves enough, and holds again once none does" {
+  var chooser = marked_at_first_trial(["fast"], 2000)
+  expect not chooser.is_incompressible("logs")
+  expect chooser.predict("logs", 10_000, idle, "fast")?.delivery == 2100us
+  for choice in send_logs(edit chooser, 1000, 10_000) {
+    expect describe([choice])
+      == if choice.number <= 15 { "fast earliest" } else { "passed incompressible" }
+  }
+
+  expect chooser.is_incompressible("logs")
+}
+
+test "the least saving that counts is enough to give the other levels their trials" {
+  (output, is_incompressible, next) = each(
+    (9800, false, "middle trial, best trial"),
+    (9801, true, "passed incompressible, passed incompressible"),
+  )
+
+  var chooser = marked_at_first_trial(["fast", "middle", "best"], output)
+  expect chooser.is_incompressible("logs") == is_incompressible
+  expect describe(List.filled_by(2, _ => chooser.choose("logs", 10_000, idle))) == next
+}
+
+test "while a mark gives way, the kind's choices and retests are those of an unmarked one" {
+  var marked = marked_at_first_trial(["fast", "middle", "best"], 2000)
+  var unmarked = copy marked
+  unmarked.unmark_compressed("logs")
+  choices = send_logs(edit marked, 1000, 2000)
+  expect choices == send_logs(edit unmarked, 1000, 2000)
+  expect choices.all(choice => choice.level is not none)
+  expect choices[2..].any(choice => choice.reason is :trial)
+}
+
 test "a retest that fell due comes once the mark gives way, on a block that isn't too large" {
   (size, reasons) =
     each((92_857, "fast trial, passed earliest"), (92_858, "passed earliest, fast trial"))
@@ -171,4 +224,18 @@ test "a retest that fell due comes once the mark gives way, on a block that isn'
     100us,
   )
   expect describe([size, 10_000].map(next => chooser.choose("video", next, idle))) == reasons
+}
+
+test "a block that's too large for an owed retest only puts it off by going to that level" {
+  (queues, large, retest) = each((idle, "passed earliest", 68), (busy_link, "fast earliest", 100))
+  var chooser = Chooser<Text>.new(["fast"])
+  chooser.record_send(10_000, 100us)
+  chooser.record_block(chooser.choose("text", 10_000, idle), 10_000, 100us)
+  chooser.mark_compressed("text")
+  for _ in 2..=66 { expect chooser.choose("text", 10_000, idle).level is none }
+
+  by_hand = Choice<Text> { kind: "text", size: 10_000, level: "fast", reason: :earliest }
+  chooser.record_block(by_hand, 2000, 100us)
+  expect describe([chooser.choose("text", 1_000_000, queues)]) == large
+  expect next_retest(edit chooser).blocks_before == retest - 68
 }
