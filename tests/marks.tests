@@ -48,6 +48,14 @@ test "first trials come once the mark is off" {
   expect describe(send_noise(edit chooser, "video", 1)) == "passed incompressible"
 }
 
+test "the first trial comes straight after a single marked block" {
+  var chooser = Chooser<Text>.new(["fast", "best"])
+  chooser.mark_compressed("video")
+  expect describe([run_block(edit chooser, "video", _ => (block, 0s))]) == "passed incompressible"
+  chooser.unmark_compressed("video")
+  expect describe([run_block(edit chooser, "video", _ => (block, 10ms))]) == "fast trial"
+}
+
 test "taking the mark off once is enough, however often it was put on" {
   var chooser = Chooser<Text>.new(levels)
   for _ in 0..each(0, 1, 2) { chooser.mark_compressed("video") }

@@ -58,7 +58,7 @@ test "a pool is within 6% of the best fixed level too, with 1 or 4 blocks for ea
   expect run(setup, :adaptive, count).time_after_warm_up() * 100 <= best_fixed_time(setup) * 106
 }
 
-test "a pool's runs take as long as README.md's table says" {
+test "a pool's runs take as long as they were measured to, against the best fixed level" {
   (workers, window, ratios) = each(
     (2, 2, "1.01 1.01 1.01 1.00 1.00"),
     (2, 8, "0.93 0.89 1.01 0.72 1.00"),
