@@ -186,11 +186,11 @@ proof fn still_agrees(
 }
 
 // `blocks_chosen` is how many blocks had been chosen for when the report came.
-pub data Report { choice: Choice<Int>, output: Size, blocks_chosen: Count }
+pub data Reported { choice: Choice<Int>, output: Size, blocks_chosen: Count }
 
 // The reports of blocks that a chooser accepted, whether the calls left one kind marked, and what
 // the chooser then said of it.
-pub data Verdict { reports: List<Report>, is_marked: Bool, is_incompressible: Bool }
+pub data Verdict { reports: List<Reported>, is_marked: Bool, is_incompressible: Bool }
 
 // Whether a kind is incompressible follows from its mark and the sizes that were reported. The case
 // that's left open is a level whose reports disagree, which the model in tests/ covers.
@@ -227,7 +227,7 @@ pub fn verdict_follows_reports(
     }
   }
 
-  var chooser = Chooser<Int>.new(levels, options), reports = List<Report>(), blocks_chosen = 0
+  var chooser = Chooser<Int>.new(levels, options), reports = List<Reported>(), blocks_chosen = 0
   var is_marked = false
   for call in calls {
     invariant is_marked == chooser.is_marked(kind)
@@ -240,7 +240,7 @@ pub fn verdict_follows_reports(
       :choose(name, size, queues) => blocks_chosen = chooser.choose(name, size, queues).number
       :record_block(choice, output, took) => {
         chooser.record_block(choice, output, took) catch _ { continue }
-        reports.push(Report { choice, output, blocks_chosen })
+        reports.push(Reported { choice, output, blocks_chosen })
       }
       :record_send(bytes, took) => chooser.record_send(bytes, took) catch _ {}
       :set_workers(workers) => chooser.set_workers(workers)
@@ -267,7 +267,7 @@ spec data Evidence {
   newest: Int = 0,
 }
 
-spec fn evidence(reports: [Report], kind: Str, level: Int, least: Int) -> Evidence {
+spec fn evidence(reports: [Reported], kind: Str, level: Int, least: Int) -> Evidence {
   report = reports.last() else return Evidence {}
   choice = report.choice
   earlier = evidence(reports[..reports.size - 1], kind, level, least)
